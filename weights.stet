@@ -1,0 +1,79 @@
+// The weights of a sensor's positions.
+//
+// A code has one bit for each position, and position i is bit i. A sensor tries the highest
+// position first and position 0 last, and sets the bit of each weight that it keeps.
+
+import ./fixed { Fixed, one }
+
+// A code is a u64.
+pub const max_positions = 64
+
+// The largest size of a weight, an offset or a reference, in raw form. It's 2^32 units, which
+// leaves room in 64 bits for the sum of an offset and every weight.
+pub const max_amount = one << 32
+
+pub type PositionCount = Int where 1 <= it <= max_positions
+pub type Position = Int where 0 <= it < max_positions
+pub type RawWeight = Int where 0 < it <= max_amount
+pub type RawAmount = Int where -max_amount <= it <= max_amount
+
+pub type InvalidWeights =
+  | position_count(Size)
+  | not_positive(Position)
+  | too_large(Position)
+  | offset_too_large
+
+pub InvalidWeights is Shown {
+  fn text(self) -> Text {
+    match self {
+      :position_count(count) => "a code has 1 to {max_positions} positions, not {count}"
+      :not_positive(position) => "the weight of position {position} isn't above zero"
+      :too_large(position) => "the weight of position {position} is above 2^32 units"
+      :offset_too_large => "the offset is more than 2^32 units from zero"
+    }
+  }
+}
+
+// A weight for each position, and an offset, which is what the code 0 stands for.
+pub type Weights {
+  internal readonly raw_weights: List<RawWeight>,
+  pub readonly raw_offset: RawAmount,
+} where 1 <= raw_weights.size <= max_positions
+
+pub Weights is Equal
+
+// `weights[i]` is the weight of position i, so the list usually rises.
+pub fn Weights.new(weights: [Fixed], offset: Fixed = Fixed { raw: 0 }) -> Weights
+    fails InvalidWeights {
+  if not (1 <= weights.size <= max_positions) { fail :position_count(weights.size) }
+
+  var raw_weights = List<RawWeight>()
+  for position, weight in weights {
+    if weight.raw <= 0 { fail :not_positive(position) }
+    if weight.raw > max_amount { fail :too_large(position) }
+    raw_weights.push(weight.raw)
+  }
+
+  Weights { raw_weights, raw_offset: RawAmount.of(offset.raw) else fail :offset_too_large }
+}
+
+// Returns the labels 1, base, base², and so on. Each is the one before times `base`, rounded down.
+pub fn Weights.geometric(positions: PositionCount, base: Fixed) -> Weights fails InvalidWeights {
+  var labels: List<Fixed> = [Fixed { raw: one }], label = one
+  for position in 1..positions {
+    next = i128(label) * base.raw / one
+    if next <= 0 { fail :not_positive(position) }
+    if next > max_amount { fail :too_large(position) }
+    label = Int(next)
+    labels.push(Fixed { raw: label })
+  }
+
+  Weights.new(labels)
+}
+
+pub fn Weights.positions(self) -> PositionCount { @raw_weights.size }
+
+// Returns each position's weight. `Weights.new` takes this and `offset()` back without loss.
+pub fn Weights.list(self) -> List<Fixed> { @raw_weights.map(raw => Fixed { raw }) }
+
+pub fn Weights.offset(self) -> Fixed { Fixed { raw: @raw_offset } }
