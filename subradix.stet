@@ -5,10 +5,9 @@ pub module
 import ./fixed
 import ./weights
 
-pub type RawAmount = weights.RawAmount
-
 pub type Fixed = fixed.Fixed
 pub type Position = weights.Position
 pub type PositionCount = weights.PositionCount
 pub type Weights = weights.Weights
 pub type InvalidWeights = weights.InvalidWeights
+pub type Gap = weights.Gap

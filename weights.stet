@@ -37,7 +37,7 @@ pub InvalidWeights is Shown {
 // A weight for each position, and an offset, which is what the code 0 stands for.
 pub type Weights {
   internal readonly raw_weights: List<RawWeight>,
-  pub readonly raw_offset: RawAmount,
+  internal readonly raw_offset: RawAmount,
 } where 1 <= raw_weights.size <= max_positions
 
 pub Weights is Equal
@@ -77,3 +77,55 @@ pub fn Weights.positions(self) -> PositionCount { @raw_weights.size }
 pub fn Weights.list(self) -> List<Fixed> { @raw_weights.map(raw => Fixed { raw }) }
 
 pub fn Weights.offset(self) -> Fixed { Fixed { raw: @raw_offset } }
+
+// The smallest weight, which is the finest difference that a measurement can show.
+pub fn Weights.step(self) -> Fixed {
+  claim @raw_weights.has(result.raw) and every weight in @raw_weights { result.raw <= weight }
+
+  Fixed { raw: @raw_weights.min() else never }
+}
+
+// Returns each position's margin for mistakes: how far the later weights and one step reach past
+// its own. It's the width of the band of values that can be written with or without this weight.
+// A sensor that decides in the middle of the band can be wrong by half of it in either direction.
+pub fn Weights.margins(self) -> List<Fixed> {
+  claim result.size == @positions()
+  claim every position, margin in result { margin.raw == @reach(position) - @raw_weights[position] }
+
+  var margins = List<Fixed>(), reach = @step().raw
+  for weight in @raw_weights {
+    margins.push(Fixed { raw: reach - weight })
+    reach += weight
+  }
+
+  margins
+}
+
+// A weight that's too large for the later ones to cover, and the amount by which they fall short.
+pub data Gap { position: Position, width: Fixed }
+
+// Returns the positions whose margin is below zero, lowest first.
+pub fn Weights.gaps(self) -> List<Gap> {
+  claim every position, weight in @raw_weights {
+    (weight > @reach(position)) == result.any(gap => gap.position == position)
+  }
+
+  claim every gap in result {
+    gap.position < @positions()
+      and gap.width.raw == @raw_weights[gap.position] - @reach(gap.position)
+  }
+
+  var gaps = List<Gap>()
+  for position, margin in @margins() {
+    if margin.raw < 0 {
+      gaps.push(Gap { position, width: Fixed { raw: -margin.raw } })
+    }
+  }
+
+  gaps
+}
+
+// The lowest `count` positions can measure anything from zero up to this, to within one step.
+internal spec fn Weights.reach(self, count: Int) -> Int {
+  @raw_weights[..count.clamp(0, @raw_weights.size)].sum() + @step().raw
+}
