@@ -13,3 +13,4 @@
 
 ## Other rules
 - A weight has to be above zero. Weights needn't rise from one position to the next, since real ones that are close may swap.
+- `decode_into` stops at the first code with a stray bit. The values before it are written, and the rest are left alone.

@@ -1,5 +1,6 @@
 // Helpers that several modules' tests share.
 
+import random
 import ./fixed { Fixed }
 import ./weights { Weights }
 
@@ -7,4 +8,22 @@ pub fn units(amount: F64) -> Fixed { Fixed.from_float(amount) else panic("a samp
 
 pub fn weights_of(amounts: [F64], offset: F64 = 0.0) -> Weights {
   Weights.new(amounts.map(amount => units(amount)), units(offset))
+}
+
+// Weights in no order, each of which uses all of its fraction bits, and is at most 2^bits when raw.
+pub fn random_weights(positions: Int, bits: Int, edit rng: random.Rng) -> Weights {
+  weights = List.filled_by(positions, _ => Fixed { raw: 1 + rng.below(1 << bits) })
+  Weights.new(weights, Fixed { raw: rng.below(1 << bits) - rng.below(1 << bits) })
+}
+
+pub fn random_code(positions: Int, edit rng: random.Rng) -> u64 { rng.next() >> (64 - positions) }
+
+// The plain version of decoding, before rounding: one position at a time, with no tables.
+pub fn plain_sum(weights: Weights, code: u64) -> Fixed {
+  var sum = weights.offset().raw
+  for position, weight in weights.list() {
+    if (code >> position) % 2 == 1 { sum += weight.raw }
+  }
+
+  Fixed { raw: sum }
 }

@@ -2,6 +2,7 @@
 
 pub module
 
+import ./decoder
 import ./fixed
 import ./weights
 
@@ -11,3 +12,5 @@ pub type PositionCount = weights.PositionCount
 pub type Weights = weights.Weights
 pub type InvalidWeights = weights.InvalidWeights
 pub type Gap = weights.Gap
+pub type Decoder = decoder.Decoder
+pub type StrayBits = decoder.StrayBits

@@ -73,6 +73,11 @@ pub fn Weights.geometric(positions: PositionCount, base: Fixed) -> Weights fails
 
 pub fn Weights.positions(self) -> PositionCount { @raw_weights.size }
 
+// The code that keeps every weight.
+pub fn Weights.largest_code(self) -> u64 { all_kept(@positions()) }
+
+pub fn all_kept(positions: PositionCount) -> u64 { u64.max_value() >> (64 - positions) }
+
 // Returns each position's weight. `Weights.new` takes this and `offset()` back without loss.
 pub fn Weights.list(self) -> List<Fixed> { @raw_weights.map(raw => Fixed { raw }) }
 

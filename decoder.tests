@@ -1,0 +1,64 @@
+import random
+import ./samples { plain_sum, random_code, random_weights, units, weights_of }
+
+fn plain_decode(weights: Weights, code: u64) -> Int {
+  Int((2 * i128(plain_sum(weights, code).raw) + (1 << 24)).floor_div(1 << 25))
+}
+
+fn expect_plain_answers(weights: Weights, codes: [u64]) {
+  decoder = Decoder.new(weights)
+  var values = List.filled(codes.size, 0)
+  decoder.decode_into(codes, edit values)
+  for i, code in codes {
+    expect decoder.exact(code) == plain_sum(weights, code)
+    expect decoder.decode(code) == plain_decode(weights, code)
+    expect values[i] == plain_decode(weights, code)
+  }
+}
+
+test "two patterns can describe the same value" {
+  decoder = Decoder.new(weights_of([1.0, 2.0, 3.0, 5.0], offset: -10.0))
+  expect decoder.decode(0b1000) == -5 and decoder.decode(0b0110) == -5
+}
+
+test "the sum is rounded once, and not once for each byte" {
+  decoder = Decoder.new(weights_of(List.filled(24, 0.375)))
+  expect decoder.decode(0x000001) == 0
+  expect decoder.decode(0x010101) == 1
+  expect decoder.exact(0x010101) == units(1.125)
+}
+
+test "a tie goes up" {
+  expect_plain_answers(weights_of([0.5, 1.0, 2.0], offset: -2.0), [0, 1, 2, 3, 4, 5, 6, 7])
+  expect Decoder.new(weights_of([0.5], offset: -2.0)).decode(1) == -1
+}
+
+test "tables agree with a plain sum at every width" {
+  positions = each(1..=64)
+  var rng = random.new(positions)
+  weights = random_weights(positions, each(26, 56), edit rng)
+  codes = List.filled_by(50, _ => random_code(positions, edit rng))
+  expect_plain_answers(weights, codes + [0, weights.largest_code()])
+}
+
+test "tables agree with a plain sum on generated weights" (weights: Weights, codes: List<u64>) {
+  expect_plain_answers(weights, codes.map(code => code & weights.largest_code()))
+}
+
+test "the largest sum doesn't overflow" {
+  largest = Fixed { raw: max_amount }
+  weights = Weights.new(List.filled(64, largest), largest)
+  expect Decoder.new(weights).decode(u64.max_value()) == 65 << 32
+  expect_plain_answers(weights, [0, u64.max_value()])
+}
+
+test "a bit above the positions is refused" {
+  positions = each(1, 8, 20, 32, 63)
+  decoder = Decoder.new(weights_of(List.filled(positions, 1.0)))
+  stray = u64(1) << each(positions, 63)
+  expect decoder.decode(stray) fails StrayBits { .. }
+
+  var values = [9, 9, 9]
+  expect decoder.decode_into([1, stray, 1], edit values) fails StrayBits { .. }
+  expect values == [1, 9, 9]
+}
