@@ -4,6 +4,7 @@ pub module
 
 import ./decoder
 import ./fixed
+import ./sensor
 import ./weights
 
 pub type Fixed = fixed.Fixed
@@ -14,3 +15,5 @@ pub type InvalidWeights = weights.InvalidWeights
 pub type Gap = weights.Gap
 pub type Decoder = decoder.Decoder
 pub type StrayBits = decoder.StrayBits
+pub type Sensor = sensor.Sensor
+pub type Mismatch = sensor.Mismatch
