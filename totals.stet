@@ -1,0 +1,91 @@
+// Reduces any number of readings to the totals that a least-squares fit needs.
+//
+// The unknowns are each position's weight and then the offset, which every code keeps.
+
+import ./weights { PositionCount, RawAmount }
+
+const block_size = 64
+
+pub type Totals {
+  positions: PositionCount,
+  pub readonly count: Int = 0,
+  // `pairs[i][j]`, for j up to i, counts the codes in finished blocks that keep both i and j.
+  pairs: [[Int; 64]; 64] = [[0; 64]; 64],
+  // The codes since the last finished block, followed by zeros.
+  block: [u64; block_size] = [0; block_size],
+  // `sums[byte][bits]` adds up the references of the codes that have those bits in that byte.
+  sums: [[i128; 256]; 8] = [[0; 256]; 8],
+} where count >= 0
+
+pub fn Totals.new(positions: PositionCount) -> Totals { Totals { positions } }
+
+pub fn Totals.add(edit self, code: u64, reference: RawAmount) {
+  for byte in 0..@positions.ceil_div(8) {
+    @sums[byte][Int((code >> (8 * byte)) & 255)] += reference
+  }
+
+  @block[@count % block_size] = code
+  @count += 1
+  if @count % block_size == 0 {
+    count_pairs(@block, @positions, edit @pairs)
+    @block = [0; block_size]
+  }
+}
+
+// For each two unknowns, counts the codes that keep both. Row i has the columns up to i.
+pub fn Totals.products(self) -> List<List<Int>> {
+  var pairs = @pairs
+  count_pairs(@block, @positions, edit pairs)
+  var rows = List.filled_by(@positions, i => copy pairs[i][..i + 1])
+  rows.push(List.filled_by(@positions, i => pairs[i][i]) + [@count])
+  rows
+}
+
+// For each unknown, adds up the references of the codes that keep it.
+pub fn Totals.moments(self) -> List<i128> {
+  var moments = List.filled(@positions, i128(0))
+  for position, edit moment in moments {
+    for bits, sum in @sums[position / 8] {
+      if (bits >> (position % 8)) & 1 == 1 { moment += sum }
+    }
+  }
+
+  moments + [@sums[0].sum()]
+}
+
+// With each position's decisions gathered in one word, a pair takes one `&` for the whole block.
+simd fn count_pairs(
+  block: [u64; block_size],
+  positions: PositionCount,
+  edit pairs: [[Int; 64]; 64],
+) {
+  decisions = transposed(block)
+  for i in 0..positions {
+    for j in 0..i + 1 { pairs[i][j] += (decisions[i] & decisions[j]).count_ones() }
+  }
+}
+
+// Bit j of the result's word i is bit i of word j.
+inline fn transposed(square: [u64; 64]) -> [u64; 64] {
+  var words = square
+  swap_corners(edit words, 32, 0x0000_0000_ffff_ffff)
+  swap_corners(edit words, 16, 0x0000_ffff_0000_ffff)
+  swap_corners(edit words, 8, 0x00ff_00ff_00ff_00ff)
+  swap_corners(edit words, 4, 0x0f0f_0f0f_0f0f_0f0f)
+  swap_corners(edit words, 2, 0x3333_3333_3333_3333)
+  swap_corners(edit words, 1, 0x5555_5555_5555_5555)
+  words
+}
+
+// In each square of twice this size, swaps the two quarters that are off its diagonal.
+inline fn swap_corners(edit words: [u64; 64], size: Int, mask: u64) {
+  require 1 <= size <= 32
+
+  for start in 0..64 by 2 * size {
+    for i in start..start + size {
+      differences = ((words[i] >> size) ^ words[i + size]) & mask
+      words[i] ^= differences << size
+      words[i + size] ^= differences
+    }
+  }
+}
