@@ -2,6 +2,7 @@
 
 pub module
 
+import ./calibration
 import ./decoder
 import ./fixed
 import ./sensor
@@ -17,3 +18,6 @@ pub type Decoder = decoder.Decoder
 pub type StrayBits = decoder.StrayBits
 pub type Sensor = sensor.Sensor
 pub type Mismatch = sensor.Mismatch
+pub type Reading = calibration.Reading
+pub type Calibration = calibration.Calibration
+pub type Refusal = calibration.Refusal

@@ -1,0 +1,117 @@
+import random
+import ./samples { plain_sum, random_code, random_weights, units, weights_of }
+import ./weights { max_amount }
+
+fn exact_readings(actual: Weights, codes: [u64]) -> List<Reading> {
+  codes.map(code => Reading { code, reference: plain_sum(actual, code) })
+}
+
+fn readings_of(pairs: [(u64, F64)]) -> List<Reading> {
+  pairs.map(((code, reference)) => Reading { code, reference: units(reference) })
+}
+
+test "a fit, worked by hand" {
+  // The last reading is 1 too high, and the fit shares that equally among all four.
+  found = Calibration.fit(2, readings_of([(0, 10.0), (1, 12.0), (2, 13.0), (3, 16.0)]))
+  expect found.weights == weights_of([2.5, 3.5], offset: 9.75)
+  expect found.worst_error == units(0.25)
+}
+
+test "exact readings give the exact weights" {
+  set_time_limit(120s)
+  positions = each(1, 2, 8, 9, 20, 33, 64)
+  var rng = random.new(positions)
+  actual = random_weights(positions, 49, edit rng)
+  codes = List.filled_by(positions + 40, _ => random_code(positions, edit rng))
+  found = Calibration.fit(positions, exact_readings(actual, codes))
+  expect found.weights == actual and found.worst_error.raw == 0
+}
+
+// At the least sum of squares, the errors of the readings that keep any one weight cancel out.
+test "no weight could be moved to fit noisy readings better" (seed: Int) {
+  var rng = random.new(seed)
+  positions = 1 + rng.below(10)
+  labels = Weights.new(List.filled_by(positions, i => Fixed.whole(i32(100 + i))))
+  readings = List.filled_by(100, _ => {
+    code = random_code(positions, edit rng)
+    Reading { code, reference: Fixed { raw: plain_sum(labels, code).raw + rng.below(1 << 26) } }
+  })
+
+  found = Calibration.fit(positions, readings)
+  errors =
+    readings.map(reading => reading.reference.raw - plain_sum(found.weights, reading.code).raw)
+  expect found.worst_error.raw == errors.map(error => error.abs()).max()
+
+  // Rounding moved each weight and the offset by at most half of their last bit.
+  rounding = readings.size * (positions + 1) / 2
+  expect errors.sum().abs() <= rounding
+  for position in 0..positions {
+    kept = List.filled_by(readings.size, i => errors[i] * Int((readings[i].code >> position) & 1))
+    expect kept.sum().abs() <= rounding
+  }
+}
+
+// Looks for changes to three weights and the offset that move no code's sum, and returns the
+// positions that they touch. Changes of -2 to 2 are enough, since no 3 by 3 determinant of zeros
+// and ones is larger.
+fn hidden_positions(codes: [u64]) -> List<Int> {
+  var hidden = Set<Int>()
+  for choice in 0..125 {
+    changes = [choice % 5 - 2, choice / 5 % 5 - 2, choice / 25 - 2]
+    moves = codes.map(code => List.filled_by(3, i => changes[i] * Int((code >> i) & 1)).sum())
+
+    // A move that every code shares is undone by the offset.
+    if moves.all(move => move == moves[0]) { hidden.extend([0, 1, 2].filter(i => changes[i] != 0)) }
+  }
+
+  hidden.keys().sorted()
+}
+
+test "every set of three-bit codes is refused exactly when other weights would fit as well" {
+  actual = weights_of([1.0, 1.75, 3.25], offset: -3.0)
+  for chosen in 0..256 {
+    codes = List.filled_by(8, code => u64(code)).filter(code => (chosen >> Int(code)) & 1 == 1)
+    hidden = hidden_positions(codes)
+    found = Calibration.fit(3, exact_readings(actual, codes)) catch :indistinguishable(positions) {
+      expect not hidden.is_empty() and positions.map(position => Int(position)) == hidden
+      continue
+    }
+
+    expect hidden.is_empty() and found.weights == actual
+  }
+}
+
+test "many readings don't help if two positions always agree, but one more can" {
+  var rng = random.new(1)
+  actual = random_weights(12, 40, edit rng)
+  var codes = List
+    .filled_by(2000, _ => random_code(12, edit rng))
+    .filter(code => (code >> 3) & 1 == (code >> 9) & 1)
+  expect Calibration.fit(12, exact_readings(actual, codes)) fails :indistinguishable([3, 9])
+
+  codes.push(1 << 3)
+  expect Calibration.fit(12, exact_readings(actual, codes)).weights == actual
+}
+
+test "a bad reading is refused by its index" {
+  good = Reading { code: 1, reference: Fixed { raw: max_amount } }
+  expect Calibration.fit(2, [good, Reading { ..good, code: 4 }]) fails :stray_bits(1)
+
+  far = Fixed { raw: each(max_amount + 1, -max_amount - 1, Int.min_value()) }
+  expect Calibration.fit(2, [good, Reading { code: 0, reference: far }]) fails :reference_too_large(
+    1
+  )
+}
+
+test "a fit that no sensor could have is refused" {
+  limit = F64(1 << 32)
+  expect Calibration.fit(1, readings_of([(0, 5.0), (1, each(5.0, 4.0))])) fails :implausible(
+    :not_positive(0)
+  )
+  expect Calibration.fit(1, readings_of([(0, -1.0), (1, limit)])) fails :implausible(:too_large(0))
+  expect Calibration.fit(2, readings_of([
+    (1, -limit),
+    (2, -limit),
+    (3, 1.0 - limit),
+  ])) fails :implausible(:offset_too_large)
+}
