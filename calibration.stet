@@ -13,6 +13,15 @@ pub data Reading { code: u64, reference: Fixed }
 // it's far above the sensor's noise and step, some reading is wrong.
 pub data Calibration { weights: Weights, worst_error: Fixed }
 
+pub type NoiseGain = F64 where it > 0.0
+
+pub data Options {
+  // Readings can tell weights apart in theory, yet so barely that their own noise would swamp the
+  // answer. A weight's error may be at most this many times a reading's, in standard deviations.
+  // Measuring each weight alone has a gain of 1.4, and a sweep of thousands has less than 0.2.
+  max_noise_gain: NoiseGain = 4.0,
+}
+
 pub type Refusal =
   // The reading at this index has a bit above the sensor's positions.
   | stray_bits(Size)
@@ -20,6 +29,8 @@ pub type Refusal =
   | reference_too_large(Size)
   // These positions' weights could be different and fit the readings just as well.
   | indistinguishable(List<Position>)
+  // These positions' weights would have more than `max_noise_gain` times a reading's error.
+  | uncertain(List<Position>)
   // The best fit isn't one that a working sensor could have.
   | implausible(InvalidWeights)
 
@@ -30,13 +41,19 @@ pub Refusal is Shown {
       :reference_too_large(index) => "reading {index} is more than 2^32 units from zero"
       :indistinguishable(positions) =>
         "the readings can't distinguish the weights of positions {positions}"
+      :uncertain(positions) =>
+        "more readings are needed to bring positions {positions} within max_noise_gain"
       :implausible(problem) => "in the best fit, {problem}"
     }
   }
 }
 
 // Finds the weights and the offset that make the sum of the readings' squared errors least.
-pub fn Calibration.fit(positions: PositionCount, readings: [Reading]) -> Calibration fails Refusal {
+pub fn Calibration.fit(
+  positions: PositionCount,
+  readings: [Reading],
+  options: Options = Options {},
+) -> Calibration fails Refusal {
   var sums = Totals.new(positions)
   for index, reading in readings {
     if reading.code > all_kept(positions) { fail :stray_bits(index) }
@@ -51,6 +68,13 @@ pub fn Calibration.fit(positions: PositionCount, readings: [Reading]) -> Calibra
       none
     }))
   }
+
+  var uncertain = List<Position>()
+  for position in 0..positions {
+    if estimates[position].noise_gain > options.max_noise_gain { uncertain.push(position) }
+  }
+
+  if not uncertain.is_empty() { fail :uncertain(uncertain) }
 
   learned = to_weights(estimates[..positions], estimates[positions]) catch problem {
     fail :implausible(problem)

@@ -115,3 +115,31 @@ test "a fit that no sensor could have is refused" {
     (3, 1.0 - limit),
   ])) fails :implausible(:offset_too_large)
 }
+
+test "readings that would multiply their noise are refused, unless the limit is raised" {
+  // Each code keeps one new position, and those 1 and 3 below it. So each weight is a reading less
+  // two earlier weights, and an error grows by nearly half at every position.
+  actual = Weights.geometric(20, units(1.8))
+  codes = [u64(0)] + List.filled_by(20, position => (u64(0b1101) << position) >> 3)
+  readings = exact_readings(actual, codes)
+
+  // Position 3 has a gain of 2.8, position 4 of 4.5, and position 19 of 1,300.
+  expect Calibration.fit(20, readings) fails :uncertain([
+    4, 5, 6, 7, 8, 9, 10, 11, 12, 13, 14, 15, 16, 17, 18, 19,
+  ])
+
+  trusting = Options { max_noise_gain: F64.infinity() }
+  expect Calibration.fit(20, readings, trusting).weights == actual
+
+  var nudged = readings
+  nudged[1].reference.raw += 1
+  expect (
+    Calibration.fit(20, nudged, trusting).weights.list()[19].raw - actual.list()[19].raw
+  ).abs() > 500
+}
+
+test "measuring each weight alone has a noise gain of the square root of two" {
+  readings = exact_readings(weights_of([1.0, 2.0, 3.0]), [0, 1, 2, 4])
+  expect Calibration.fit(3, readings, Options { max_noise_gain: 1.42 }) succeeds
+  expect Calibration.fit(3, readings, Options { max_noise_gain: 1.41 }) fails :uncertain([0, 1, 2])
+}
