@@ -1,6 +1,7 @@
 // A simulated sensor, which measures by trying its weights from the highest position down.
 
 import random
+import ./calibration { Reading }
 import ./fixed { Fixed }
 import ./weights { InvalidWeights, Weights, max_amount }
 
@@ -37,6 +38,17 @@ pub fn Sensor.measure(edit self, input: Fixed) -> u64 {
   }
 
   @measure_with_errors(input, errors)
+}
+
+// Measures `count` references, spread evenly from `low` up to but not including `high`.
+pub fn Sensor.sweep(edit self, low: Fixed, high: Fixed, count: Size) -> List<Reading> {
+  var readings = List<Reading>()
+  for i in 0..count {
+    reference = Fixed { raw: Int(low.raw + (i128(high.raw) - low.raw) * i / count) }
+    readings.push(Reading { code: @measure(reference), reference })
+  }
+
+  readings
 }
 
 // Measures an input with mistakes that you choose, and no other noise. The comparison for position

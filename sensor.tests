@@ -60,3 +60,11 @@ test "noise varies the code, and adds no more than its own size to the error" (s
   expect Set.of(codes).size > 1
   expect codes.all(code => units(697.0) < plain_sum(sensor.weights, code) <= units(702.0))
 }
+
+test "a sweep measures evenly spaced references" {
+  var sensor = ideal(weights_of([1.0, 2.0, 4.0]))
+  readings = sensor.sweep(units(0.0), units(8.0), 4)
+  expect readings.map(reading => (reading.code, reading.reference.round()))
+    == [(0, 0), (2, 2), (4, 4), (6, 6)]
+  expect sensor.sweep(units(0.0), units(8.0), 0).is_empty()
+}
