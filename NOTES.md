@@ -3,6 +3,8 @@
 ## Open questions about the spec
 - **Is there an offset?** SPEC.md speaks only of weights, but a real sensor doesn't read zero at zero, and a fit that ignored this would spread the error over the weights. So calibration also learns an offset, which is a weight that every code keeps, and it's part of "the exact sum".
 - **When do later weights "cover" one?** Taken strictly, the last few weights of every series would be gaps, since 1.8 is more than 1. So they're allowed one step, which is the smallest weight. Plain binary then has no margin and no gap.
+- **When can't readings "distinguish" weights?** Certainly when other weights would fit just as well. We also refuse when a weight's error would be over four times a reading's. The caller can change that limit.
+- **Should a gap narrower than a step be reported?** SPEC.md says any gap, so it is. But a sweep can't place the smallest weights that finely, and a healthy sensor often shows a gap of a tenth of a step at position 1 or 2.
 
 ## Rules that must always hold
 1. A decoded value is the exact sum of the calibrated weights, rounded once.
@@ -14,3 +16,6 @@
 ## Other rules
 - A weight has to be above zero. Weights needn't rise from one position to the next, since real ones that are close may swap.
 - `decode_into` stops at the first code with a stray bit. The values before it are written, and the rest are left alone.
+- A reading with a stray bit or a reference out of range refuses the whole calibration, even if it would have been left out.
+- A fit with a weight at or below zero is refused.
+- A sweep is refused if the readings that it keeps can't distinguish the weights. That happens with fewer than three positions, and can happen when a weight is so oversized that it passes the one above it.

@@ -12,7 +12,8 @@ fn readings_of(pairs: [(u64, F64)]) -> List<Reading> {
 
 test "a fit, worked by hand" {
   // The last reading is 1 too high, and the fit shares that equally among all four.
-  found = Calibration.fit(2, readings_of([(0, 10.0), (1, 12.0), (2, 13.0), (3, 16.0)]))
+  found =
+    Calibration.from_forced_codes(2, readings_of([(0, 10.0), (1, 12.0), (2, 13.0), (3, 16.0)]))
   expect found.weights == weights_of([2.5, 3.5], offset: 9.75)
   expect found.worst_error == units(0.25)
 }
@@ -23,7 +24,7 @@ test "exact readings give the exact weights" {
   var rng = random.new(positions)
   actual = random_weights(positions, 49, edit rng)
   codes = List.filled_by(positions + 40, _ => random_code(positions, edit rng))
-  found = Calibration.fit(positions, exact_readings(actual, codes))
+  found = Calibration.from_forced_codes(positions, exact_readings(actual, codes))
   expect found.weights == actual and found.worst_error.raw == 0
 }
 
@@ -37,7 +38,7 @@ test "no weight could be moved to fit noisy readings better" (seed: Int) {
     Reading { code, reference: Fixed { raw: plain_sum(labels, code).raw + rng.below(1 << 26) } }
   })
 
-  found = Calibration.fit(positions, readings)
+  found = Calibration.from_forced_codes(positions, readings)
   errors =
     readings.map(reading => reading.reference.raw - plain_sum(found.weights, reading.code).raw)
   expect found.worst_error.raw == errors.map(error => error.abs()).max()
@@ -72,7 +73,10 @@ test "every set of three-bit codes is refused exactly when other weights would f
   for chosen in 0..256 {
     codes = List.filled_by(8, code => u64(code)).filter(code => (chosen >> Int(code)) & 1 == 1)
     hidden = hidden_positions(codes)
-    found = Calibration.fit(3, exact_readings(actual, codes)) catch :indistinguishable(positions) {
+    found = Calibration.from_forced_codes(
+      3,
+      exact_readings(actual, codes),
+    ) catch :indistinguishable(positions) {
       expect not hidden.is_empty() and positions.map(position => Int(position)) == hidden
       continue
     }
@@ -87,29 +91,35 @@ test "many readings don't help if two positions always agree, but one more can" 
   var codes = List
     .filled_by(2000, _ => random_code(12, edit rng))
     .filter(code => (code >> 3) & 1 == (code >> 9) & 1)
-  expect Calibration.fit(12, exact_readings(actual, codes)) fails :indistinguishable([3, 9])
+  expect Calibration.from_forced_codes(12, exact_readings(actual, codes)) fails :indistinguishable([
+    3, 9,
+  ])
 
   codes.push(1 << 3)
-  expect Calibration.fit(12, exact_readings(actual, codes)).weights == actual
+  expect Calibration.from_forced_codes(12, exact_readings(actual, codes)).weights == actual
 }
 
 test "a bad reading is refused by its index" {
   good = Reading { code: 1, reference: Fixed { raw: max_amount } }
-  expect Calibration.fit(2, [good, Reading { ..good, code: 4 }]) fails :stray_bits(1)
+  expect Calibration.from_forced_codes(2, [good, Reading { ..good, code: 4 }]) fails :stray_bits(1)
 
   far = Fixed { raw: each(max_amount + 1, -max_amount - 1, Int.min_value()) }
-  expect Calibration.fit(2, [good, Reading { code: 0, reference: far }]) fails :reference_too_large(
-    1
-  )
+  expect Calibration.from_forced_codes(2, [
+    good,
+    Reading { code: 0, reference: far },
+  ]) fails :reference_too_large(1)
 }
 
 test "a fit that no sensor could have is refused" {
   limit = F64(1 << 32)
-  expect Calibration.fit(1, readings_of([(0, 5.0), (1, each(5.0, 4.0))])) fails :implausible(
-    :not_positive(0)
+  expect Calibration.from_forced_codes(1, readings_of([
+    (0, 5.0),
+    (1, each(5.0, 4.0)),
+  ])) fails :implausible(:not_positive(0))
+  expect Calibration.from_forced_codes(1, readings_of([(0, -1.0), (1, limit)])) fails :implausible(
+    :too_large(0)
   )
-  expect Calibration.fit(1, readings_of([(0, -1.0), (1, limit)])) fails :implausible(:too_large(0))
-  expect Calibration.fit(2, readings_of([
+  expect Calibration.from_forced_codes(2, readings_of([
     (1, -limit),
     (2, -limit),
     (3, 1.0 - limit),
@@ -124,22 +134,38 @@ test "readings that would multiply their noise are refused, unless the limit is 
   readings = exact_readings(actual, codes)
 
   // Position 3 has a gain of 2.8, position 4 of 4.5, and position 19 of 1,300.
-  expect Calibration.fit(20, readings) fails :uncertain([
+  expect Calibration.from_forced_codes(20, readings) fails :uncertain([
     4, 5, 6, 7, 8, 9, 10, 11, 12, 13, 14, 15, 16, 17, 18, 19,
   ])
 
-  trusting = Options { max_noise_gain: F64.infinity() }
-  expect Calibration.fit(20, readings, trusting).weights == actual
+  no_limit = F64.infinity()
+  expect Calibration.from_forced_codes(20, readings, no_limit).weights == actual
 
   var nudged = readings
   nudged[1].reference.raw += 1
   expect (
-    Calibration.fit(20, nudged, trusting).weights.list()[19].raw - actual.list()[19].raw
+    Calibration.from_forced_codes(20, nudged, no_limit).weights.list()[19].raw
+      - actual.list()[19].raw
   ).abs() > 500
 }
 
 test "measuring each weight alone has a noise gain of the square root of two" {
   readings = exact_readings(weights_of([1.0, 2.0, 3.0]), [0, 1, 2, 4])
-  expect Calibration.fit(3, readings, Options { max_noise_gain: 1.42 }) succeeds
-  expect Calibration.fit(3, readings, Options { max_noise_gain: 1.41 }) fails :uncertain([0, 1, 2])
+  expect Calibration.from_forced_codes(3, readings, max_noise_gain: 1.42) succeeds
+  expect Calibration.from_forced_codes(3, readings, max_noise_gain: 1.41) fails :uncertain([
+    0, 1, 2,
+  ])
+}
+
+test "a sweep leaves out just the readings whose last three decisions agree" {
+  actual = weights_of([1.0, 1.75, 3.25, 6.0])
+  var readings = exact_readings(actual, List.filled_by(16, code => u64(code)))
+  for code in [0b0000, 0b0111, 0b1000, 0b1111] { readings[code].reference = units(999.0) }
+  expect Calibration.from_sweep(4, readings)
+    == Calibration { weights: actual, readings_used: 12, worst_error: units(0.0) }
+  expect Calibration.from_forced_codes(4, readings[1..7] + [readings[9]]).readings_used == 7
+}
+
+test "a reading that would be left out is still checked" {
+  expect Calibration.from_sweep(4, readings_of([(0b1_0000, 0.0)])) fails :stray_bits(0)
 }

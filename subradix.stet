@@ -21,5 +21,4 @@ pub type Mismatch = sensor.Mismatch
 pub type Reading = calibration.Reading
 pub type Calibration = calibration.Calibration
 pub type Refusal = calibration.Refusal
-pub type Options = calibration.Options
 pub type NoiseGain = calibration.NoiseGain
