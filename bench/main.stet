@@ -1,10 +1,15 @@
-// Times table decoding beside a loop over the weights.
+// Times table decoding beside a loop over the weights, and calibration on many readings.
 
 import random
-import subradix { Decoder, Fixed, Weights }
+import subradix { Calibration, Decoder, Fixed, Reading, Weights }
 import extra/timing
 
 const batch_size = 4096
+
+// The base is low enough for the sum of 64 weights to be a valid reference.
+fn labels_for(positions: Int) -> Weights {
+  Weights.geometric(positions, Fixed.from_float(1.35) else panic("1.35 is in range"))
+}
 
 fn plain_decode(weights: [Fixed], code: u64) -> Int {
   var sum = 0
@@ -14,7 +19,7 @@ fn plain_decode(weights: [Fixed], code: u64) -> Int {
 
 fn time_decoding(positions: Int) {
   var rng = random.new(1)
-  labels = Weights.geometric(positions, Fixed.from_float(1.4) else panic("1.4 is in range"))
+  labels = labels_for(positions)
   weights = labels.list()
   decoder = Decoder.new(labels)
   batches = timing.inputs(List.filled_by(4, _ => {
@@ -35,6 +40,25 @@ fn time_decoding(positions: Int) {
   Console.print(report.comparison_text("plain"))
 }
 
+fn time_calibration(positions: Int, count: Size) {
+  var rng = random.new(1)
+  labels = labels_for(positions)
+  decoder = Decoder.new(labels)
+  readings = List.filled_by(count, _ => {
+    code = rng.next() & labels.largest_code()
+    Reading { code, reference: decoder.exact(code) }
+  })
+
+  start = Clock.monotonic()
+  found = Calibration.from_sweep(positions, readings)
+  elapsed = Clock.monotonic() - start
+  if found.weights != labels { panic("exact readings give the exact weights") }
+  Console.print("Calibrating {positions} positions from {count.with_commas()} readings: {elapsed}")
+}
+
 fn main() {
   for positions in [20, 32, 64] { time_decoding(positions) }
+  for positions in [20, 64] {
+    for count in [5_000, 10_000_000] { time_calibration(positions, count) }
+  }
 }
