@@ -3,7 +3,9 @@
 // The tables keep every fraction bit, and only the final sum is rounded. If each entry were
 // rounded, their errors would add up.
 
-import ./fixed { Fixed, fraction_bits, one }
+must not panic
+
+import ./fixed { Fixed, fraction_bits, is_rounded, one }
 import ./weights { Weights, max_amount }
 
 // A code that has a bit set above the sensor's positions. No weight belongs to that bit, so
@@ -21,8 +23,40 @@ type Entry = Int where 0 <= it <= 8 * max_amount
 
 // `tables[byte][bits]` is the sum of the weights that `bits` keeps in that byte of a code.
 pub type Decoder { pub readonly weights: Weights, tables: [[Entry; 256]; 8], largest_code: u64 }
+  claim @largest_code == (1 << @weights.positions()) - 1
+  claim every byte in 0..8 {
+    every bits in 0..256 { @tables[byte][bits] == byte_sum(@weights, byte, bits, 8) }
+  }
+
+// The sum of the weights that the lowest `count` of `bits` keep, in one byte of a code.
+spec fn byte_sum(weights: Weights, byte: Int, bits: Int, count: Int) -> Int {
+  if count <= 0 or count > 8 or byte < 0 { return 0 }
+  bit = count - 1
+  is_kept = 8 * byte + bit < weights.positions() and (bits >> bit) & 1 == 1
+  byte_sum(weights, byte, bits, bit) + if is_kept { weights.raw_weights[8 * byte + bit] } else { 0 }
+}
+
+proof fn adds_a_byte(weights: Weights, code: u64, byte: Int, count: Int) {
+  require 0 <= byte < 8, 0 <= count <= 8
+  claim weights.kept_below(code, 8 * byte + count)
+    == weights.kept_below(code, 8 * byte)
+      + byte_sum(weights, byte, Int((code >> (8 * byte)) & 255), count)
+
+  if count > 0 {
+    adds_a_byte(weights, code, byte, count - 1)
+    prove (Int((code >> (8 * byte)) & 255) >> (count - 1)) & 1
+      == Int((code >> (8 * byte + count - 1)) & 1) by bits
+  }
+}
+
+proof fn nothing_above_the_top(weights: Weights, code: u64, count: Int) {
+  require count >= weights.positions()
+  claim weights.kept_below(code, count) == weights.kept_below(code, weights.positions())
+}
 
 pub fn Decoder.new(take weights: Weights) -> Decoder {
+  claim result.weights == weights
+
   var tables: [[Entry; 256]; 8] = [[0; 256]; 8]
   for byte in 0..8 {
     for bits in 0..256 { tables[byte][bits] = entry_for(weights, byte, bits) }
@@ -33,9 +67,12 @@ pub fn Decoder.new(take weights: Weights) -> Decoder {
 
 fn entry_for(weights: Weights, byte: Int, bits: Int) -> Entry {
   require 0 <= byte < 8, 0 <= bits < 256
+  claim result == byte_sum(weights, byte, bits, 8)
 
   var sum = 0
   for bit in 0..8 {
+    invariant sum == byte_sum(weights, byte, bits, bit) and 0 <= sum <= bit * max_amount
+
     position = 8 * byte + bit
     if position < weights.positions() and (bits >> bit) & 1 == 1 {
       sum += weights.raw_weights[position]
@@ -47,18 +84,33 @@ fn entry_for(weights: Weights, byte: Int, bits: Int) -> Entry {
 
 // Returns the offset plus the weights that the code keeps, with no rounding.
 pub fn Decoder.exact(self, code: u64) -> Fixed fails StrayBits {
+  claim fails == (code >= 1 << @weights.positions())
+  claim if succeeds { result.raw == @weights.value_of(code) }
+
   if code > @largest_code { fail StrayBits { code } }
   sum = if @weights.positions() <= 32 { @look_up(code, 4) } else { @look_up(code, 8) }
   Fixed { raw: @weights.raw_offset + sum }
 }
 
 // Returns the offset plus the weights that the code keeps, rounded once to a whole unit.
-pub fn Decoder.decode(self, code: u64) -> Int fails StrayBits { @exact(code).round() }
+pub fn Decoder.decode(self, code: u64) -> Int fails StrayBits {
+  claim fails == (code >= 1 << @weights.positions())
+  claim if succeeds { is_rounded(@weights.value_of(code), result) }
+  claim never allocates
+
+  @exact(code).round()
+}
 
 // Decodes each code into the same place in `values`. If it fails, the codes before the bad one
 // have been decoded, and the rest of `values` is unchanged.
 pub fn Decoder.decode_into(self, codes: [u64], edit values: [Int]) fails StrayBits {
   require values.size == codes.size
+  claim fails == codes.any(code => code >= 1 << @weights.positions())
+  claim if succeeds {
+    every i, code in codes { is_rounded(@weights.value_of(code), values[i]) }
+  }
+
+  claim never allocates
 
   // Each width gets a loop of its own, with its lookups unrolled.
   match @weights.positions() {
@@ -71,22 +123,35 @@ pub fn Decoder.decode_into(self, codes: [u64], edit values: [Int]) fails StrayBi
 }
 
 inline fn Decoder.decode_bytes(self, codes: [u64], edit values: [Int], bytes: Int) fails StrayBits {
-  require values.size == codes.size, 0 <= bytes <= 8
+  require values.size == codes.size, @weights.positions() <= 8 * bytes <= 64
 
   // With half a unit added ahead of time, rounding is just a shift.
   start = @weights.raw_offset + one / 2
   largest_code = @largest_code
   for i, code in codes {
+    invariant every done in 0..i {
+      codes[done] <= largest_code and is_rounded(@weights.value_of(codes[done]), values[done])
+    }
+
     if code > largest_code { fail StrayBits { code } }
     values[i] = (start + @look_up(code, bytes)) >> fraction_bits
   }
 }
 
-// Adds up the entries for a code's lowest bytes.
+// Adds up the entries for a code's lowest bytes, which have to include every position.
 inline fn Decoder.look_up(self, code: u64, bytes: Int) -> Int {
-  require 0 <= bytes <= 8
+  require @weights.positions() <= 8 * bytes <= 64
+  claim result == @weights.kept_below(code, @weights.positions())
+  claim 0 <= result <= 64 * max_amount
 
   var sum = 0
-  for byte in 0..bytes { sum += @tables[byte][Int((code >> (8 * byte)) & 255)] }
+  for byte in 0..bytes {
+    invariant sum == @weights.kept_below(code, 8 * byte) and 0 <= sum <= 8 * byte * max_amount
+
+    sum += @tables[byte][Int((code >> (8 * byte)) & 255)]
+    proof adds_a_byte(@weights, code, byte, 8)
+  }
+
+  proof nothing_above_the_top(@weights, code, 8 * bytes)
   sum
 }

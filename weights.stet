@@ -76,7 +76,11 @@ pub fn Weights.positions(self) -> PositionCount { @raw_weights.size }
 // The code that keeps every weight.
 pub fn Weights.largest_code(self) -> u64 { all_kept(@positions()) }
 
-pub fn all_kept(positions: PositionCount) -> u64 { u64.max_value() >> (64 - positions) }
+pub fn all_kept(positions: PositionCount) -> u64 {
+  claim result == (1 << positions) - 1
+
+  u64.max_value() >> (64 - positions)
+}
 
 // Returns each position's weight. `Weights.new` takes this and `offset()` back without loss.
 pub fn Weights.list(self) -> List<Fixed> { @raw_weights.map(raw => Fixed { raw }) }
@@ -133,4 +137,17 @@ pub fn Weights.gaps(self) -> List<Gap> {
 // The lowest `count` positions can measure anything from zero up to this, to within one step.
 internal spec fn Weights.reach(self, count: Int) -> Int {
   @raw_weights[..count.clamp(0, @raw_weights.size)].sum() + @step().raw
+}
+
+// The exact value of a code, in raw form: the offset, and each weight whose bit is set.
+internal spec fn Weights.value_of(self, code: u64) -> Int {
+  @raw_offset + @kept_below(code, @positions())
+}
+
+// The sum of the weights that a code keeps in its lowest `count` positions.
+internal spec fn Weights.kept_below(self, code: u64, count: Int) -> Int {
+  if count <= 0 { return 0 }
+  position = count - 1
+  is_kept = position < @positions() and (code >> position) & 1 == 1
+  @kept_below(code, position) + if is_kept { @raw_weights[position] } else { 0 }
 }
