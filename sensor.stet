@@ -3,7 +3,7 @@
 import random
 import ./calibration { Reading }
 import ./fixed { Fixed }
-import ./weights { InvalidWeights, Weights, max_amount }
+import ./weights { InvalidWeights, Position, PositionCount, Weights, all_kept, max_amount }
 
 // The most that a weight may differ from its label, as a share of the label.
 pub type Mismatch = F64 where 0.0 <= it < 1.0
@@ -55,16 +55,66 @@ pub fn Sensor.sweep(edit self, low: Fixed, high: Fixed, count: Size) -> List<Rea
 // i sees the input as higher than it is by `errors[i]`.
 pub fn Sensor.measure_with_errors(self, input: Fixed, errors: [Fixed]) -> u64 {
   require errors.size == @weights.positions()
+  claim result <= @weights.largest_code()
+
+  // Mistakes within their margins are repaired, however many there are. Larger ones, and gaps, add
+  // only their greatest excess to the error.
+  claim every excess: Size {
+    if is_in_range(@weights, input) and are_within_margins(@weights, errors, excess) {
+      -excess <= input.raw - @weights.value_of(result) < @weights.step().raw + excess
+    }
+  }
 
   margins = @weights.margins()
   var code: u64 = 0, left = i128(input.raw) - @weights.raw_offset
+  proof nothing_kept(@weights, @weights.positions())
   for position, weight in reverse @weights.raw_weights {
+    invariant code <= @weights.largest_code()
+    invariant every later in 0..position { (code >> later) & 1 == 0 }
+    invariant left == input.raw - @weights.value_of(code)
+    invariant every excess: Size {
+      if is_in_range(@weights, input) and are_within_margins(@weights, errors, excess) {
+        -excess <= left < @weights.reach(position) + excess
+      }
+    }
+
     // Deciding in the middle of the margin leaves room to repair a mistake in either direction.
     if 2 * (left + errors[position].raw - weight) >= margins[position].raw {
+      proof one_more_kept(@weights, code, position, @weights.positions())
+      proof stays_a_code(code, position, @weights.positions())
       code |= u64(1) << position
       left -= weight
     }
   }
 
   code
+}
+
+spec fn is_in_range(weights: Weights, input: Fixed) -> Bool {
+  0 <= input.raw - weights.raw_offset < weights.reach(weights.positions())
+}
+
+// Whether each error is at most `excess` more than half of its position's margin.
+spec fn are_within_margins(weights: Weights, errors: [Fixed], excess: Int) -> Bool {
+  every position, error in errors {
+    position < weights.positions()
+      and 2 * (max(error.raw, -error.raw) - excess)
+        <= weights.reach(position) - weights.raw_weights[position]
+  }
+}
+
+proof fn nothing_kept(weights: Weights, count: Int) { claim weights.kept_below(0, count) == 0 }
+
+proof fn one_more_kept(weights: Weights, code: u64, position: Int, count: Int) {
+  require 0 <= position < weights.positions(),
+    count <= weights.positions(),
+    (code >> position) & 1 == 0
+  claim weights.kept_below(code | (u64(1) << position), count)
+    == weights.kept_below(code, count)
+      + if position < count { weights.raw_weights[position] } else { 0 }
+}
+
+proof fn stays_a_code(code: u64, position: Position, positions: PositionCount) {
+  require position < positions, code <= all_kept(positions)
+  claim code | (u64(1) << position) <= all_kept(positions) by bits
 }

@@ -68,3 +68,12 @@ test "a sweep measures evenly spaced references" {
     == [(0, 0), (2, 2), (4, 4), (6, 6)]
   expect sensor.sweep(units(0.0), units(8.0), 0).is_empty()
 }
+
+test "a mistake at every position at once is repaired" (seed: Int) {
+  var rng = random.new(seed)
+  weights = Sensor.new(Weights.geometric(18, units(1.8)), 0.02, units(0.0), seed).weights
+  errors = weights.margins().map(margin => Fixed { raw: margin.raw / 2 * (2 * rng.below(2) - 1) })
+  input = Fixed { raw: rng.below(plain_sum(weights, weights.largest_code()).raw) }
+  code = ideal(weights).measure_with_errors(input, errors)
+  expect 0 <= input.raw - plain_sum(weights, code).raw < weights.step().raw
+}
