@@ -45,6 +45,8 @@ pub Weights is Equal
 // `weights[i]` is the weight of position i, so the list usually rises.
 pub fn Weights.new(weights: [Fixed], offset: Fixed = Fixed { raw: 0 }) -> Weights
     fails InvalidWeights {
+  claim if succeeds { result.list() == weights and result.offset() == offset }
+
   if not (1 <= weights.size <= max_positions) { fail :position_count(weights.size) }
 
   var raw_weights = List<RawWeight>()
@@ -83,7 +85,11 @@ pub fn all_kept(positions: PositionCount) -> u64 {
 }
 
 // Returns each position's weight. `Weights.new` takes this and `offset()` back without loss.
-pub fn Weights.list(self) -> List<Fixed> { @raw_weights.map(raw => Fixed { raw }) }
+pub fn Weights.list(self) -> List<Fixed> {
+  claim result.map(weight => weight.raw) == @raw_weights
+
+  @raw_weights.map(raw => Fixed { raw })
+}
 
 pub fn Weights.offset(self) -> Fixed { Fixed { raw: @raw_offset } }
 
