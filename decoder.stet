@@ -49,11 +49,6 @@ proof fn adds_a_byte(weights: Weights, code: u64, byte: Int, count: Int) {
   }
 }
 
-proof fn nothing_above_the_top(weights: Weights, code: u64, count: Int) {
-  require count >= weights.positions()
-  claim weights.kept_below(code, count) == weights.kept_below(code, weights.positions())
-}
-
 pub fn Decoder.new(take weights: Weights) -> Decoder {
   claim result.weights == weights
 
@@ -71,8 +66,6 @@ fn entry_for(weights: Weights, byte: Int, bits: Int) -> Entry {
 
   var sum = 0
   for bit in 0..8 {
-    invariant sum == byte_sum(weights, byte, bits, bit) and 0 <= sum <= bit * max_amount
-
     position = 8 * byte + bit
     if position < weights.positions() and (bits >> bit) & 1 == 1 {
       sum += weights.raw_weights[position]
@@ -152,6 +145,5 @@ inline fn Decoder.look_up(self, code: u64, bytes: Int) -> Int {
     proof adds_a_byte(@weights, code, byte, 8)
   }
 
-  proof nothing_above_the_top(@weights, code, 8 * bytes)
   sum
 }

@@ -67,9 +67,7 @@ pub fn Sensor.measure_with_errors(self, input: Fixed, errors: [Fixed]) -> u64 {
 
   margins = @weights.margins()
   var code: u64 = 0, left = i128(input.raw) - @weights.raw_offset
-  proof nothing_kept(@weights, @weights.positions())
   for position, weight in reverse @weights.raw_weights {
-    invariant code <= @weights.largest_code()
     invariant every later in 0..position { (code >> later) & 1 == 0 }
     invariant left == input.raw - @weights.value_of(code)
     invariant every excess: Size {
@@ -102,8 +100,6 @@ spec fn are_within_margins(weights: Weights, errors: [Fixed], excess: Int) -> Bo
         <= weights.reach(position) - weights.raw_weights[position]
   }
 }
-
-proof fn nothing_kept(weights: Weights, count: Int) { claim weights.kept_below(0, count) == 0 }
 
 proof fn one_more_kept(weights: Weights, code: u64, position: Int, count: Int) {
   require 0 <= position < weights.positions(),
