@@ -29,7 +29,7 @@ pub fn Sensor.new(labels: Weights, mismatch: Mismatch, noise: Fixed, seed: Int) 
   Sensor { weights: Weights.new(actual, labels.offset()), noise, rng }
 }
 
-// Measures an input, with fresh noise in each comparison. One that's out of range gives the
+// Measures an input, with fresh noise in each comparison. One that's well out of range gives the
 // nearest end's code.
 pub fn Sensor.measure(edit self, input: Fixed) -> u64 {
   var errors = List<Fixed>()
@@ -59,8 +59,10 @@ pub fn Sensor.measure_with_errors(self, input: Fixed, errors: [Fixed]) -> u64 {
 
   // Mistakes within their margins are repaired, however many there are. Larger ones, and gaps, add
   // only their greatest excess to the error.
-  claim every excess: Size {
-    if is_in_range(@weights, input) and are_within_margins(@weights, errors, excess) {
+  claim every excess: Int {
+    if excess >= 0
+        and is_in_range(@weights, input)
+        and are_within_margins(@weights, errors, excess) {
       -excess <= input.raw - @weights.value_of(result) < @weights.step().raw + excess
     }
   }
@@ -70,8 +72,10 @@ pub fn Sensor.measure_with_errors(self, input: Fixed, errors: [Fixed]) -> u64 {
   for position, weight in reverse @weights.raw_weights {
     invariant every later in 0..position { (code >> later) & 1 == 0 }
     invariant left == input.raw - @weights.value_of(code)
-    invariant every excess: Size {
-      if is_in_range(@weights, input) and are_within_margins(@weights, errors, excess) {
+    invariant every excess: Int {
+      if excess >= 0
+          and is_in_range(@weights, input)
+          and are_within_margins(@weights, errors, excess) {
         -excess <= left < @weights.reach(position) + excess
       }
     }
