@@ -9,9 +9,9 @@
 ## Rules that must always hold
 1. A decoded value is the exact sum of the calibrated weights, rounded once.
 2. I never get weights that my readings couldn't tell apart.
-3. The weights that I get are the best fit to my readings, and exact readings give the exact weights.
+3. The weights that I get are the best fit to the readings that were used, and exact readings give the exact weights.
 4. Every weight that's too large for the later ones to cover is reported as a gap, and no other is.
-5. If no gap is reported and each mistake stays within its margin, my measurement is right to one step.
+5. If no gap is reported and each mistake stays within half of its position's margin, my measurement is right to one step.
 
 ## Other rules
 - A weight has to be above zero. Weights needn't rise from one position to the next, since real ones that are close may swap.

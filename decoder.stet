@@ -1,4 +1,4 @@
-// Decodes a code with one table lookup for each of its bytes.
+// Decodes a code by looking up its bytes in tables.
 //
 // The tables keep every fraction bit, and only the final sum is rounded. If each entry were
 // rounded, their errors would add up.
