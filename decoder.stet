@@ -103,6 +103,14 @@ pub fn Decoder.decode_into(self, codes: [u64], edit values: [Int]) fails StrayBi
     every i, code in codes { is_rounded(@weights.value_of(code), values[i]) }
   }
 
+  claim every bad, code in codes {
+    if @is_first_stray(codes, bad) {
+      (fails StrayBits(stray) and stray.code == code)
+        and (every i in 0..bad { is_rounded(@weights.value_of(codes[i]), values[i]) })
+        and (every i in bad..codes.size { values[i] == (old values)[i] })
+    }
+  }
+
   claim never allocates
 
   // Each width gets a loop of its own, with its lookups unrolled.
@@ -115,6 +123,12 @@ pub fn Decoder.decode_into(self, codes: [u64], edit values: [Int]) fails StrayBi
   }
 }
 
+spec fn Decoder.is_first_stray(self, codes: [u64], at: Int) -> Bool {
+  0 <= at < codes.size
+    and codes[at] >= 1 << @weights.positions()
+    and every i in 0..at { codes[i] < 1 << @weights.positions() }
+}
+
 inline fn Decoder.decode_bytes(self, codes: [u64], edit values: [Int], bytes: Int) fails StrayBits {
   require values.size == codes.size, @weights.positions() <= 8 * bytes <= 64
 
@@ -125,6 +139,8 @@ inline fn Decoder.decode_bytes(self, codes: [u64], edit values: [Int], bytes: In
     invariant every done in 0..i {
       codes[done] <= largest_code and is_rounded(@weights.value_of(codes[done]), values[done])
     }
+
+    invariant every later in i..codes.size { values[later] == (old values)[later] }
 
     if code > largest_code { fail StrayBits { code } }
     values[i] = (start + @look_up(code, bytes)) >> fraction_bits

@@ -62,3 +62,20 @@ test "a bit above the positions is refused" {
   expect decoder.decode_into([1, stray, 1], edit values) fails StrayBits { .. }
   expect values == [1, 9, 9]
 }
+
+test "a batch stops at its first stray bit, wherever that is and at every width" {
+  positions = each(1..64)
+  var rng = random.new(positions)
+  weights = random_weights(positions, 50, edit rng)
+  decoder = Decoder.new(weights)
+  good = List.filled_by(70, _ => random_code(positions, edit rng))
+  before = List.filled_by(70, i => Int.min_value() + i)
+  for bad in [0, 1, 7, 8, 33, 68, 69] {
+    var codes = copy good, values = copy before
+    codes[69] |= u64(1) << 63
+    codes[bad] |= u64(1) << (positions + rng.below(64 - positions))
+    expect decoder.decode_into(codes, edit values) fails StrayBits(stray)
+      and stray.code == codes[bad]
+    expect values == good[..bad].map(code => plain_decode(weights, code)) + before[bad..]
+  }
+}
