@@ -119,7 +119,7 @@ pub fn Weights.margins(self) -> List<Fixed> {
 // A weight that's too large for the later ones to cover, and the amount by which they fall short.
 pub data Gap { position: Position, width: Fixed }
 
-// Returns the positions whose margin is below zero, lowest first.
+// Returns the positions whose margin is below zero, once each and lowest first.
 pub fn Weights.gaps(self) -> List<Gap> {
   claim every position, weight in @raw_weights {
     (weight > @reach(position)) == result.any(gap => gap.position == position)
@@ -130,8 +130,12 @@ pub fn Weights.gaps(self) -> List<Gap> {
       and gap.width.raw == @raw_weights[gap.position] - @reach(gap.position)
   }
 
+  claim every i in 1..result.size { result[i - 1].position < result[i].position }
+
   var gaps = List<Gap>()
   for position, margin in @margins() {
+    invariant every gap in gaps { gap.position < position }
+
     if margin.raw < 0 {
       gaps.push(Gap { position, width: Fixed { raw: -margin.raw } })
     }
