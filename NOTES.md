@@ -5,6 +5,7 @@
 - **When do later weights "cover" one?** Taken strictly, the last few weights of every series would be gaps, since 1.8 is more than 1. So they're allowed one step, which is the smallest weight. Plain binary then has no margin and no gap.
 - **When can't readings "distinguish" weights?** Certainly when other weights would fit just as well. We also refuse when a weight's error would be over four times a reading's. The caller can change that limit.
 - **Should a gap narrower than a step be reported?** SPEC.md says any gap, so it is. But a sweep can't place the smallest weights that finely, and a healthy sensor often shows a gap of a tenth of a step at position 1 or 2.
+- **Can rules 4 and 5 hold of the true weights, after a sweep?** Not always. A sensor with a gap at position 1 can give the very same sweep as one without, since a sweep sees where a sensor decides and not what it then subtracts. So `from_sweep` looks for the signs of a low gap, and refuses if its weights would hide one. Only forced codes settle it. Should a sweep also take the labels, to tell such sensors apart?
 
 ## Rules that must always hold
 1. A decoded value is the exact sum of the calibrated weights, rounded once.
@@ -18,4 +19,6 @@
 - `decode_into` stops at the first code with a stray bit. The values before it are written, and the rest are left alone.
 - A reading with a stray bit or a reference out of range refuses the whole calibration, even if it would have been left out.
 - A fit with a weight at or below zero is refused.
-- A sweep is refused if the readings that it keeps can't distinguish the weights. That happens with fewer than three positions, and can happen when a weight is so oversized that it passes the one above it.
+- A sweep is refused if the readings that it keeps can't distinguish the weights. That happens with fewer than three positions. It can happen when a weight is so oversized that it passes the one above it, or below base 1.47 with a converter that decides at an edge of its margins.
+- A sweep's readings that end in 01, 10, 011 or 100 are *scattered* if there are at least 32, and their mean error is over a quarter of a step and over 1.6 times the others'. If just one ending is, the fit is tried again without it. A sweep is refused if an ending is still scattered and its position shows no gap.
+- A sweep that isn't exact is refused if position 1, 2 or 3 comes out over an eighth larger than the one above it, yet shows no more than a step of gap.

@@ -1,6 +1,7 @@
 // Learns a sensor's weights from readings of known references.
 
 import ./decoder { Decoder }
+import ./endings { Endings, Run, Scatter, every_ending }
 import ./fixed { Fixed }
 import ./least_squares { Estimate, Undetermined }
 import ./totals { Totals }
@@ -36,6 +37,8 @@ pub type Refusal =
   | uncertain(List<Position>)
   // The best fit isn't one that a working sensor could have.
   | implausible(InvalidWeights)
+  // A sweep shows signs of a gap at this position, but can't measure it. Forced codes can.
+  | unmeasured_gap(Position)
 
 pub Refusal is Shown {
   fn text(self) -> Text {
@@ -47,20 +50,32 @@ pub Refusal is Shown {
       :uncertain(positions) =>
         "more readings are needed to bring positions {positions} within max_noise_gain"
       :implausible(problem) => "in the best fit, {problem}"
+      :unmeasured_gap(position) =>
+        "position {position} seems to have a gap, which takes forced codes to measure"
     }
   }
 }
 
 // Finds the weights and the offset that fit a sensor's own measurements best, by least squares.
 // The references needn't be in order or evenly spaced, and may go past the ends of its range.
-// Readings whose last three decisions all went the same way are left out, so this needs at least
-// three positions.
+// Readings that may have been in a gap are left out, as endings.stet explains, so this needs at
+// least three positions.
 pub fn Calibration.from_sweep(
   positions: PositionCount,
   readings: [Reading],
   max_noise_gain: NoiseGain = default_max_noise_gain,
 ) -> Calibration fails Refusal {
-  fit(positions, readings, max_noise_gain, code => has_settled(code, positions))
+  short_runs = endings.short_runs(positions)
+  var found = fit(positions, readings, max_noise_gain, short_runs)
+
+  // If a gap has scattered just one run, the other readings may be able to measure it.
+  if found.scattered is [run] {
+    settled = short_runs.without(run, found.calibration.weights)
+    found = fit(positions, readings, max_noise_gain, settled) catch _ { found }
+  }
+
+  if hidden_gap(found) is some(position) { fail :unmeasured_gap(position) }
+  found.calibration
 }
 
 // The same, for codes that you set yourself, where each reference is the level that you then
@@ -70,28 +85,42 @@ pub fn Calibration.from_forced_codes(
   readings: [Reading],
   max_noise_gain: NoiseGain = default_max_noise_gain,
 ) -> Calibration fails Refusal {
-  fit(positions, readings, max_noise_gain, _ => true)
+  fit(positions, readings, max_noise_gain, every_ending).calibration
 }
 
-// Whether the search changed direction in its last three decisions. If not, it may have run out of
-// weights before it reached the input, as it does inside a gap or past an end of the range. Fitting
-// such readings inflates the small weights, which can hide the very gap that caused them.
-fn has_settled(code: u64, positions: PositionCount) -> Bool {
-  last_three = all_kept(min(positions, 3))
-  (code & last_three != 0) & (code & last_three != last_three)
+type Fit { calibration: Calibration, scattered: List<Run> }
+
+// Looks for signs of a low gap that a sweep's weights don't show.
+fn hidden_gap(found: Fit) -> Position? {
+  learned = found.calibration.weights
+  margins = learned.margins()
+  for run in found.scattered {
+    if margins[run.position].raw >= 0 { return run.position }
+  }
+
+  // A weight that's well above the next position's is kept only at the edges of earlier decisions,
+  // and a sweep learns those edges in its place. Exact readings can't mislead in that way.
+  if found.calibration.worst_error.raw == 0 { return none }
+  amounts = learned.list()
+  for position in 1..min(4, amounts.size - 1) {
+    overshoots = amounts[position].raw > amounts[position + 1].raw * 9 / 8
+    if overshoots and -margins[position].raw <= learned.step().raw { return position }
+  }
+
+  none
 }
 
 fn fit(
   positions: PositionCount,
   readings: [Reading],
   max_noise_gain: NoiseGain,
-  is_used: fn(u64) -> Bool,
-) -> Calibration fails Refusal {
+  used: Endings,
+) -> Fit fails Refusal {
   var sums = Totals.new(positions)
   for index, reading in readings {
     if reading.code > all_kept(positions) { fail :stray_bits(index) }
     reference = RawAmount.of(reading.reference.raw) else fail :reference_too_large(index)
-    if is_used(reading.code) { sums.add(reading.code, reference) }
+    if used.has(reading.code) { sums.add(reading.code, reference) }
   }
 
   estimates = least_squares.solve(sums.products(), sums.moments()) catch Undetermined { unknowns } {
@@ -113,10 +142,10 @@ fn fit(
     fail :implausible(problem)
   }
 
-  Calibration {
-    readings_used: sums.count,
-    worst_error: worst_error(learned, readings, is_used),
-    weights: learned,
+  (worst_error, scatter) = errors_of(learned, readings, used)
+  Fit {
+    calibration: Calibration { weights: learned, readings_used: sums.count, worst_error },
+    scattered: scatter.scattered_runs(),
   }
 }
 
@@ -130,14 +159,17 @@ fn to_weights(estimates: [Estimate], offset: Estimate) -> Weights fails InvalidW
   Weights.new(amounts, Fixed { raw: offset.value.to_int() else fail :offset_too_large })
 }
 
-fn worst_error(learned: Weights, readings: [Reading], is_used: fn(u64) -> Bool) -> Fixed {
+// Returns the worst error among the readings that were used, and how their errors are spread.
+fn errors_of(learned: Weights, readings: [Reading], used: Endings) -> (Fixed, Scatter) {
   tables = Decoder.new(learned)
-  var worst = 0
+  var worst = 0, scatter = Scatter.new(learned.step())
   for reading in readings {
-    if not is_used(reading.code) { continue }
+    if not used.has(reading.code) { continue }
     sum = tables.exact(reading.code) catch _ { panic("the codes were checked before the fit") }
-    worst = max(worst, (sum.raw - reading.reference.raw).abs())
+    error = (sum.raw - reading.reference.raw).abs()
+    worst = max(worst, error)
+    scatter.add(reading.code, error)
   }
 
-  Fixed { raw: worst }
+  (Fixed { raw: worst }, scatter)
 }

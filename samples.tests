@@ -27,3 +27,30 @@ pub fn plain_sum(weights: Weights, code: u64) -> Fixed {
 
   Fixed { raw: sum }
 }
+
+// A noiseless converter that shares no code with `Sensor`. It keeps a weight if what's left of the
+// input is above it by at least that position's `leads`.
+pub fn convert(actual: Weights, leads: [Int], input: Fixed) -> u64 {
+  var code: u64 = 0, left = input.raw - actual.offset().raw
+  for position, weight in reverse actual.list() {
+    if left >= weight.raw + leads[position] {
+      code |= u64(1) << position
+      left -= weight.raw
+    }
+  }
+
+  code
+}
+
+// Where in each margin a converter decides. At `bottom`, it keeps a weight whenever that fits.
+pub type Lean = bottom | middle | top
+
+pub fn leads_for(actual: Weights, lean: Lean) -> List<Int> {
+  actual.margins().map(margin => margin.raw * Int(lean) / 2)
+}
+
+// Evenly spaced inputs over the whole range.
+pub fn whole_range(actual: Weights, count: Int) -> List<Fixed> {
+  span = actual.list().sum(weight => weight.raw) + actual.step().raw
+  List.filled_by(count, i => Fixed { raw: actual.offset().raw + Int(i128(span) * i / count) })
+}

@@ -1,6 +1,6 @@
 // These go the whole way, from a simulated sensor to decoded values and reported gaps.
 
-import ./samples { plain_sum, units }
+import ./samples { Lean, convert, leads_for, plain_sum, units, weights_of, whole_range }
 
 // Sweeps the sensor's range, and a twentieth more at each end.
 fn sweep_past_ends(edit device: Sensor, count: Size) -> List<Reading> {
@@ -52,4 +52,106 @@ test "a sweep of only the lower half can't find the top weight" {
   var device = Sensor.new(labels, 0.02, units(0.2), seed: 1)
   readings = device.sweep(units(0.0), labels.list()[13], 1000)
   expect Calibration.from_sweep(14, readings) fails :indistinguishable([13])
+}
+
+fn sweep_by(actual: Weights, lean: Lean, count: Int) -> List<Reading> {
+  leads = leads_for(actual, lean)
+  whole_range(actual, count)
+    .map(reference => Reading { code: convert(actual, leads, reference), reference })
+}
+
+// The powers of `base` that span about a thousand steps of one unit.
+fn powers(base: F64) -> List<F64> {
+  List.filled_by(20, i => base.powi(i)).filter(weight => weight < 1000.0 * (1.0 - 1.0 / base))
+}
+
+fn with_gap(base: F64, position: Int, width: F64) -> Weights {
+  var amounts = powers(base)
+  amounts[position] = amounts[..position].sum() + 1.0 + width
+  weights_of(amounts)
+}
+
+test "a gap at position 2 isn't hidden by a converter that keeps whatever fits" {
+  var amounts = List.filled_by(14, i => 1.8.powi(i))
+  amounts[2] = 5.5
+  actual = weights_of(amounts)
+  learned = Calibration.from_sweep(14, sweep_by(actual, :bottom, 5000)).weights
+  wide_gaps = learned.gaps().filter(gap => gap.width > learned.step())
+  expect wide_gaps.map(gap => Int(gap.position)) == [2]
+  expect (wide_gaps[0].width.to_float() - 1.7).abs() < 0.25
+  expect worst_difference(learned, actual) < 0.5
+}
+
+test "a sweep never passes over a lone gap of more than a step, wherever the converter decides" {
+  set_time_limit(120s)
+  position = each(1, 2, 3, 6)
+  actual = with_gap(each(1.5, 1.65, 1.8, 1.95), position, each(1.2, 1.7, 3.0))
+  readings = sweep_by(actual, each(Lean.all), 1500)
+  found = Calibration.from_sweep(actual.positions(), readings) catch refusal {
+    expect position <= 3 and refusal is :unmeasured_gap(_) | :indistinguishable(_)
+    return
+  }
+
+  expect found.weights.gaps().any(gap => gap.position == position)
+}
+
+test "a gap at position 2 is reported, and not refused, while the weights still rise" {
+  (base, width) = each((1.8, 1.2), (1.8, 1.7), (1.95, 1.2), (1.95, 1.7), (1.95, 3.0))
+  actual = with_gap(base, 2, width)
+  lean = each(Lean.all)
+  learned = Calibration.from_sweep(actual.positions(), sweep_by(actual, lean, 1500)).weights
+  reported = -learned.margins()[2].to_float()
+
+  // Deciding in the middle scatters both runs of two, so no readings are left to measure the gap.
+  if lean == :middle {
+    expect width / 5.0 < reported < width
+  } else {
+    expect (reported - width).abs() < 0.6
+  }
+}
+
+test "a sweep is refused if it shows a gap that it can't measure" {
+  // The readings that end in 01 are in the gap, and no others keep position 0.
+  lopsided = with_gap(1.95, 1, 1.7)
+  expect Calibration.from_sweep(
+    lopsided.positions(),
+    sweep_by(lopsided, :bottom, 1500),
+  ) fails :unmeasured_gap(1)
+
+  // Position 2 is so far above position 3 that a fit finds 2.3, 3.1 and 6.6, and no gap.
+  overshot = with_gap(1.52, 2, 2.1)
+  expect Calibration.from_sweep(
+    overshot.positions(),
+    sweep_by(overshot, :middle, 1500),
+  ) fails :unmeasured_gap(2)
+}
+
+test "a healthy converter isn't refused and shows no gap of a step, wherever it decides" {
+  actual = weights_of(powers(each(1.47, 1.55, 1.65, 1.8, 1.95, 2.0)))
+  readings = sweep_by(actual, each(Lean.all), each(300, 1500))
+  learned = Calibration.from_sweep(actual.positions(), readings).weights
+  expect learned.gaps().all(gap => gap.width < learned.step())
+}
+
+test "one wrong reference shows in the worst error, and doesn't pass for a gap" {
+  actual = weights_of(powers(1.8))
+  var readings = sweep_by(actual, :middle, 3000)
+  ending = each(u64(0b001), 0b010, 0b011, 0b100)
+  wrong = readings.find_where(reading => reading.code & 7 == ending) else panic("all four occur")
+  readings[wrong].reference.raw += units(100.0).raw
+  expect Calibration.from_sweep(actual.positions(), readings).worst_error > units(95.0)
+}
+
+// This is why README.md promises less of a sweep than of forced codes.
+test "a sensor with a gap at position 1 can give the very same sweep as one without" {
+  gapped = weights_of([1.0, 2.5, 4.0, 7.0, 13.0])
+  gapless = weights_of([1.5, 2.5, 4.0, 7.0, 13.0], offset: -0.5)
+  expect gapped.gaps() == [Gap { position: 1, width: units(0.5) }] and gapless.gaps().is_empty()
+
+  half = units(0.5).raw
+  leads = [0, half, half, half, half]
+  expect 5.all_below(i => leads[i] <= gapless.margins()[i].raw)
+  for reading in sweep_by(gapped, :bottom, 1000) {
+    expect convert(gapless, leads, reading.reference) == reading.code
+  }
 }
