@@ -4,11 +4,9 @@ import ./decoder { Decoder }
 import ./endings { Endings, Run, Scatter, every_ending }
 import ./fixed { Fixed }
 import ./least_squares { Estimate, Undetermined }
+import ./readings { Reading }
 import ./totals { Totals }
 import ./weights { InvalidWeights, Position, PositionCount, RawAmount, Weights, all_kept }
-
-// The code that a sensor gave for a known input.
-pub data Reading { code: u64, reference: Fixed }
 
 pub data Calibration {
   weights: Weights,

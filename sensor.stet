@@ -1,8 +1,8 @@
 // A simulated sensor, which measures by trying its weights from the highest position down.
 
 import random
-import ./calibration { Reading }
 import ./fixed { Fixed }
+import ./readings { Reading }
 import ./weights { InvalidWeights, Position, PositionCount, Weights, all_kept, max_amount }
 
 // The most that a weight may differ from its label, as a share of the label.

@@ -5,6 +5,7 @@ pub module
 import ./calibration
 import ./decoder
 import ./fixed
+import ./readings
 import ./sensor
 import ./weights
 
@@ -18,7 +19,7 @@ pub type Decoder = decoder.Decoder
 pub type StrayBits = decoder.StrayBits
 pub type Sensor = sensor.Sensor
 pub type Mismatch = sensor.Mismatch
-pub type Reading = calibration.Reading
+pub type Reading = readings.Reading
 pub type Calibration = calibration.Calibration
 pub type Refusal = calibration.Refusal
 pub type NoiseGain = calibration.NoiseGain
