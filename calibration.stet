@@ -1,12 +1,19 @@
 // Learns a sensor's weights from readings of known references.
 
+part proofs/calibration
+
 import ./decoder { Decoder }
 import ./endings { Endings, Run, Scatter, every_ending }
 import ./fixed { Fixed }
-import ./least_squares { Estimate, Undetermined }
-import ./readings { Reading }
+import ./least_squares { Estimate, Fractions, Undetermined, is_unseen, product_at, solves }
+import ./readings {
+  Reading, are_exact, can_distinguish, error_of, has_least_squares, is_best_fit, is_rounding_of,
+  kept, moment_of, product_of, squared_errors, sum_for,
+}
 import ./totals { Totals }
-import ./weights { InvalidWeights, Position, PositionCount, RawAmount, Weights, all_kept }
+import ./weights {
+  InvalidWeights, Position, PositionCount, RawAmount, Weights, all_kept, max_amount,
+}
 
 pub data Calibration {
   weights: Weights,
@@ -63,6 +70,20 @@ pub fn Calibration.from_sweep(
   readings: [Reading],
   max_noise_gain: NoiseGain = default_max_noise_gain,
 ) -> Calibration fails Refusal {
+  claim if succeeds {
+    result.weights.positions() == positions and can_distinguish(readings, positions)
+  }
+
+  claim if succeeds {
+    any used: Endings { result.is_fitted_to(used.select(readings)) }
+  }
+
+  claim if succeeds { gives_exact_weights(result.weights, readings) }
+  claim (fails :stray_bits(_) | :reference_too_large(_)) == not are_valid(readings, positions)
+  claim (fails :indistinguishable(_))
+    == (are_valid(readings, positions)
+      and not can_distinguish(endings.short_runs(positions).select(readings), positions))
+
   short_runs = endings.short_runs(positions)
   var found = fit(positions, readings, max_noise_gain, short_runs)
 
@@ -83,7 +104,50 @@ pub fn Calibration.from_forced_codes(
   readings: [Reading],
   max_noise_gain: NoiseGain = default_max_noise_gain,
 ) -> Calibration fails Refusal {
+  claim if succeeds {
+    result.weights.positions() == positions and can_distinguish(readings, positions)
+  }
+
+  claim if succeeds { result.is_fitted_to(readings) }
+  claim if succeeds { gives_exact_weights(result.weights, readings) }
+  claim (fails :stray_bits(_) | :reference_too_large(_)) == not are_valid(readings, positions)
+  claim (fails :indistinguishable(_))
+    == (are_valid(readings, positions) and not can_distinguish(readings, positions))
+
+  proof every_ending_selects_all(readings)
   fit(positions, readings, max_noise_gain, every_ending).calibration
+}
+
+spec fn are_valid(readings: [Reading], positions: PositionCount) -> Bool {
+  every reading in readings {
+    reading.code < 1 << positions and -max_amount <= reading.reference.raw <= max_amount
+  }
+}
+
+// Whether the weights are the best fit to these readings, and the other fields describe that fit.
+spec fn Calibration.is_fitted_to(self, used: [Reading]) -> Bool {
+  is_best_fit(@weights, used)
+    and @readings_used == used.size
+    and is_worst_error(@worst_error.raw, @weights, used)
+}
+
+spec fn is_worst_error(worst: Int, learned: Weights, used: [Reading]) -> Bool {
+  (every reading in used { distance(learned, reading) <= worst })
+    and (worst == 0 or any reading in used { distance(learned, reading) == worst })
+}
+
+spec fn distance(learned: Weights, reading: Reading) -> Int {
+  error = learned.value_of(reading.code) - reading.reference.raw
+  max(error, -error)
+}
+
+// Whether any weights that give these readings exactly are the ones that were learned.
+spec fn gives_exact_weights(learned: Weights, readings: [Reading]) -> Bool {
+  every actual: Weights {
+    if actual.positions() == learned.positions() and are_exact(readings, actual) {
+      learned == actual
+    }
+  }
 }
 
 type Fit { calibration: Calibration, scattered: List<Run> }
@@ -114,20 +178,42 @@ fn fit(
   max_noise_gain: NoiseGain,
   used: Endings,
 ) -> Fit fails Refusal {
+  claim if succeeds {
+    result.calibration.weights.positions() == positions
+      and can_distinguish(readings, positions)
+      and result.calibration.is_fitted_to(used.select(readings))
+      and gives_exact_weights(result.calibration.weights, readings)
+  }
+
+  claim (fails :stray_bits(_) | :reference_too_large(_)) == not are_valid(readings, positions)
+  claim (fails :indistinguishable(_))
+    == (are_valid(readings, positions) and not can_distinguish(used.select(readings), positions))
+
   var sums = Totals.new(positions)
   for index, reading in readings {
+    invariant sums.positions == positions and sums.added == used.select(readings[..index])
+    invariant are_valid(readings[..index], positions)
+
     if reading.code > all_kept(positions) { fail :stray_bits(index) }
     reference = RawAmount.of(reading.reference.raw) else fail :reference_too_large(index)
     if used.has(reading.code) { sums.add(reading.code, reference) }
   }
 
-  estimates = least_squares.solve(sums.products(), sums.moments()) catch Undetermined { unknowns } {
+  products = sums.products()
+  moments = sums.moments()
+  spec system = Equations { readings: used.select(readings), positions, products, moments }
+  proof products_are_symmetric(system.readings, positions)
+  prove system.are_right()
+  estimates = least_squares.solve(products, moments) catch Undetermined { unknowns } {
+    proof unseen_change_is_hidden(system)
     fail :indistinguishable(unknowns.filter_map(unknown => if unknown < positions {
       Position.of(unknown)
     } else {
       none
     }))
   }
+
+  proof one_solution_distinguishes(system, estimates)
 
   var uncertain = List<Position>()
   for position in 0..positions {
@@ -140,6 +226,10 @@ fn fit(
     fail :implausible(problem)
   }
 
+  proof solution_is_best_fit(system, estimates, learned)
+  proof exact_weights_are_the_solution(system, estimates, learned)
+  proof more_readings_agree(used.select(readings), readings, learned)
+
   (worst_error, scatter) = errors_of(learned, readings, used)
   Fit {
     calibration: Calibration { weights: learned, readings_used: sums.count, worst_error },
@@ -148,6 +238,14 @@ fn fit(
 }
 
 fn to_weights(estimates: [Estimate], offset: Estimate) -> Weights fails InvalidWeights {
+  claim if succeeds {
+    result.positions() == estimates.size
+      and result.raw_offset == offset.value.value()
+      and every position, estimate in estimates {
+        result.raw_weights[position] == estimate.value.value()
+      }
+  }
+
   var amounts = List<Fixed>()
   for position, estimate in estimates {
     if estimate.value.sign() <= 0 { fail :not_positive(position) }
@@ -159,9 +257,13 @@ fn to_weights(estimates: [Estimate], offset: Estimate) -> Weights fails InvalidW
 
 // Returns the worst error among the readings that were used, and how their errors are spread.
 fn errors_of(learned: Weights, readings: [Reading], used: Endings) -> (Fixed, Scatter) {
+  claim is_worst_error(result.0.raw, learned, used.select(readings))
+
   tables = Decoder.new(learned)
   var worst = 0, scatter = Scatter.new(learned.step())
-  for reading in readings {
+  for index, reading in readings {
+    invariant worst >= 0 and is_worst_error(worst, learned, used.select(readings[..index]))
+
     if not used.has(reading.code) { continue }
     sum = tables.exact(reading.code) catch _ { panic("the codes were checked before the fit") }
     error = (sum.raw - reading.reference.raw).abs()

@@ -6,6 +6,7 @@
 // are most of a sweep, so they're left out only when their errors give them away.
 
 import ./fixed { Fixed }
+import ./readings { Reading }
 import ./weights { Position, PositionCount, Weights }
 
 // A set of codes, chosen by their last four decisions. Bit i is for the codes that end in i.
@@ -14,6 +15,10 @@ pub data Endings { bits: u16 }
 pub const every_ending = Endings { bits: 0xffff }
 
 pub fn Endings.has(self, code: u64) -> Bool { (@bits >> Int(code & 15)) & 1 == 1 }
+
+pub spec fn Endings.select(self, readings: [Reading]) -> List<Reading> {
+  readings.filter(reading => @has(reading.code))
+}
 
 // A short run of equal decisions that ends a code, and the position whose gap would cause it.
 pub table Run | position: Position | endings: u16 {
