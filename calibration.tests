@@ -1,5 +1,7 @@
 import random
-import ./samples { plain_sum, random_code, random_weights, units, weights_of }
+import ./samples {
+  Lean, convert, leads_for, plain_sum, random_code, random_weights, units, weights_of, whole_range,
+}
 import ./weights { max_amount }
 
 fn exact_readings(actual: Weights, codes: [u64]) -> List<Reading> {
@@ -29,19 +31,12 @@ test "exact readings give the exact weights" {
 }
 
 // At the least sum of squares, the errors of the readings that keep any one weight cancel out.
-test "no weight could be moved to fit noisy readings better" (seed: Int) {
-  var rng = random.new(seed)
-  positions = 1 + rng.below(10)
-  labels = Weights.new(List.filled_by(positions, i => Fixed.whole(i32(100 + i))))
-  readings = List.filled_by(100, _ => {
-    code = random_code(positions, edit rng)
-    Reading { code, reference: Fixed { raw: plain_sum(labels, code).raw + rng.below(1 << 26) } }
-  })
-
-  found = Calibration.from_forced_codes(positions, readings)
+fn expect_best_fit(found: Calibration, readings: [Reading]) {
+  positions = found.weights.positions()
   errors =
     readings.map(reading => reading.reference.raw - plain_sum(found.weights, reading.code).raw)
   expect found.worst_error.raw == errors.map(error => error.abs()).max()
+  expect found.readings_used == readings.size
 
   // Rounding moved each weight and the offset by at most half of their last bit.
   rounding = readings.size * (positions + 1) / 2
@@ -50,6 +45,55 @@ test "no weight could be moved to fit noisy readings better" (seed: Int) {
     kept = List.filled_by(readings.size, i => errors[i] * Int((readings[i].code >> position) & 1))
     expect kept.sum().abs() <= rounding
   }
+}
+
+fn noisy_readings(positions: Int, count: Int, edit rng: random.Rng) -> List<Reading> {
+  labels = Weights.new(List.filled_by(positions, i => Fixed.whole(i32(100 + i))))
+  List.filled_by(count, _ => {
+    code = random_code(positions, edit rng)
+    Reading { code, reference: Fixed { raw: plain_sum(labels, code).raw + rng.below(1 << 26) } }
+  })
+}
+
+fn without_endings(readings: [Reading], mask: u64, left_out: [u64]) -> List<Reading> {
+  readings.filter(reading => not left_out.has(reading.code & mask))
+}
+
+test "no weight could be moved to fit noisy readings better" (seed: Int) {
+  var rng = random.new(seed)
+  positions = 1 + rng.below(10)
+  readings = noisy_readings(positions, 100, edit rng)
+  expect_best_fit(Calibration.from_forced_codes(positions, readings), readings)
+}
+
+test "both calls find the best fit to wide, noisy readings" {
+  set_time_limit(120s)
+  positions = each(3, 11, 16, 17, 32, 33, 48, 63, 64)
+  var rng = random.new(positions)
+  readings = noisy_readings(positions, 300, edit rng)
+  expect_best_fit(Calibration.from_forced_codes(positions, readings), readings)
+  expect_best_fit(Calibration.from_sweep(positions, readings), without_endings(readings, 7, [0, 7]))
+}
+
+test "a real sweep gives the best fit to its readings outside of the gap, in any order" {
+  is_faulty = each(false, true)
+  actual = weights_of(
+    [1.0, 1.8, if is_faulty { 5.5 } else { 3.24 }, 5.83, 10.5, 18.9, 34.0],
+    offset: -30.0,
+  )
+  leads = leads_for(actual, Lean.bottom)
+  var readings = whole_range(actual, 800)
+    .map(reference => Reading { code: convert(actual, leads, reference), reference })
+  var rng = random.new(1)
+  rng.shuffle(edit readings)
+
+  used = if is_faulty {
+    without_endings(readings, 15, [0b0000, 0b1111, 0b0011, 0b1011])
+  } else {
+    without_endings(readings, 7, [0, 7])
+  }
+
+  expect_best_fit(Calibration.from_sweep(7, readings), used)
 }
 
 // Looks for changes to three weights and the offset that move no code's sum, and returns the
