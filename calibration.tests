@@ -129,6 +129,98 @@ test "every set of three-bit codes is refused exactly when other weights would f
   }
 }
 
+const prime = (1 << 61) - 1
+
+// The same for wide codes, by elimination modulo a prime. An unknown is known just if some
+// combination of the readings keeps it alone, and then the reduced rows include that combination.
+fn hidden_by_elimination(positions: Int, codes: [u64]) -> List<Int> {
+  var rows = codes.map(code => List.filled_by(positions, i => Int((code >> i) & 1)) + [1])
+  var rank = 0
+  for column in 0..=positions {
+    found = rows[rank..].find_where(row => row[column] != 0) else continue
+    rows.swap(rank, rank + found)
+    pivot = copy rows[rank]
+    for i, edit row in rows {
+      factor = row[column]
+      if i == rank or factor == 0 { continue }
+      for j, edit entry in row {
+        entry = Int((i128(entry) * pivot[column] - i128(pivot[j]) * factor) % prime)
+      }
+    }
+
+    rank += 1
+  }
+
+  alone = rows.filter(row => row.count(entry => entry != 0) == 1)
+  List.filled_by(positions, i => i).filter(i => not alone.any(row => row[i] != 0))
+}
+
+// Ways in which one position's decisions can say nothing of their own.
+type Flaw = sound | never_kept | always_kept | copies | opposes | is_a_sum | too_few
+
+fn flawed_codes(positions: Int, flaw: Flaw, edit rng: random.Rng) -> List<u64> {
+  var order = List.filled_by(positions, i => u64(1) << i)
+  rng.shuffle(edit order)
+  (a, b, c) = (order[0], order[1], order[2])
+  List.filled_by(if flaw is :too_few { positions } else { 2 * positions + 20 }, _ => {
+    code = random_code(positions, edit rng)
+    match flaw {
+      :sound | :too_few => code
+      :never_kept => code & ~a
+      :always_kept => code | a
+      :copies => if code & b != 0 { code | a } else { code & ~a }
+      :opposes => if code & b != 0 { code & ~a } else { code | a }
+      :is_a_sum => if code & b != 0 {
+        (code | a) & ~c
+      } else if code & c != 0 {
+        code | a
+      } else {
+        code & ~a
+      }
+    }
+  })
+}
+
+fn calibrate(is_sweep: Bool, positions: Int, readings: [Reading], limit: NoiseGain) -> Calibration {
+  if is_sweep {
+    Calibration.from_sweep(positions, readings, limit)
+  } else {
+    Calibration.from_forced_codes(positions, readings, limit)
+  }
+}
+
+fn used_by(is_sweep: Bool, readings: [Reading]) -> List<Reading> {
+  if is_sweep { without_endings(readings, 7, [0, 7]) } else { copy readings }
+}
+
+fn expect_right_refusal(is_sweep: Bool, positions: Int, flaw: Flaw, seed: Int) {
+  var rng = random.new(seed)
+  actual = random_weights(positions, 49, edit rng)
+  readings = exact_readings(actual, flawed_codes(positions, flaw, edit rng))
+  hidden =
+    hidden_by_elimination(positions, used_by(is_sweep, readings).map(reading => reading.code))
+  found = calibrate(is_sweep, positions, readings, F64.infinity()) catch :indistinguishable(named) {
+    expect not hidden.is_empty() and named.map(position => Int(position)) == hidden
+    return
+  }
+
+  expect hidden.is_empty() and found.weights == actual and flaw is :sound
+}
+
+test "a refusal names just the positions that elimination can't find" (
+  flaw: Flaw,
+  is_sweep: Bool,
+  seed: Int,
+) {
+  expect_right_refusal(is_sweep, 3 + seed.floor_mod(12), flaw, seed)
+}
+
+test "the same goes for the widest codes" {
+  set_time_limit(120s)
+  (is_sweep, positions) = each((false, 33), (true, 40), (false, 64))
+  expect_right_refusal(is_sweep, positions, each(Flaw.all), seed: positions)
+}
+
 test "many readings don't help if two positions always agree, but one more can" {
   var rng = random.new(1)
   actual = random_weights(12, 40, edit rng)
