@@ -293,6 +293,76 @@ test "measuring each weight alone has a noise gain of the square root of two" {
   ])
 }
 
+// Measures each weight's noise gain from its meaning: move one reading at a time, and add up the
+// squares of how far the weight follows.
+fn gains_by_nudging(positions: Int, readings: [Reading]) -> List<F64> {
+  nudge = units(1000.0).raw
+  at_rest = Calibration.from_forced_codes(positions, readings, F64.infinity()).weights.list()
+  var squares = List.filled(positions, 0.0)
+  for i in 0..readings.size {
+    var nudged = copy readings
+    nudged[i].reference.raw += nudge
+    moved = Calibration.from_forced_codes(positions, nudged, F64.infinity()).weights.list()
+    for position, edit square in squares {
+      square += (F64(moved[position].raw - at_rest[position].raw) / F64(nudge)).powi(2)
+    }
+  }
+
+  squares.map(square => square.sqrt())
+}
+
+test "the noise limit refuses just the weights that a reading's error would move too far" {
+  set_time_limit(120s)
+  is_sweep = each(false, true)
+  positions = each(3, 5, 9, 14)
+  var rng = random.new(each(1, 2, 3))
+  actual = weights_of(List.filled(positions, 1_000_000.0))
+
+  // The fewest readings that distinguish the weights give them the most varied gains.
+  var codes = List<u64>()
+  while not hidden_by_elimination(positions, codes).is_empty() {
+    code = random_code(positions, edit rng)
+    if not is_sweep or 0 < code & 7 < 7 { codes.push(code) }
+  }
+
+  // A sweep leaves these out, so they mustn't make it any surer.
+  if is_sweep { codes.extend([0, 7]) }
+  readings = exact_readings(actual, codes)
+  gains = gains_by_nudging(positions, used_by(is_sweep, readings))
+  for limit in gains.flat_map(gain => [gain * 0.9999, gain * 1.0001]) {
+    too_noisy = List.filled_by(positions, i => i).filter(i => gains[i] > limit)
+    found = calibrate(is_sweep, positions, readings, limit) catch :uncertain(named) {
+      expect not too_noisy.is_empty() and named.map(position => Int(position)) == too_noisy
+      continue
+    }
+
+    expect too_noisy.is_empty() and found.weights == actual
+  }
+}
+
+test "a gain of exactly the limit is allowed" {
+  readings = exact_readings(weights_of([1.0]), [0, 0, 1, 1])
+  expect Calibration.from_forced_codes(1, readings, max_noise_gain: 1.0) succeeds
+  expect Calibration.from_forced_codes(1, readings, max_noise_gain: 0.999_999) fails :uncertain([0])
+}
+
+test "both calls have a limit of 4 unless it's given" {
+  // The top weight is one reading, less `count` weights that were each measured alone, plus the
+  // offset `count - 1` times. So its variance is 1 + count + (count - 1)², which is 14 and then 22.
+  count = each(4, 5)
+  positions = count + 4
+  ends: List<u64> = [1, 2, 3, 4]
+  codes = ends + List.filled_by(count, i => (u64(8) << i) | 1) + [(all_kept(positions) & ~7) | 1]
+  readings = exact_readings(weights_of(List.filled(positions, 1.0)), codes)
+  if count == 4 {
+    expect Calibration.from_forced_codes(positions, readings) succeeds
+    expect Calibration.from_sweep(positions, readings) succeeds
+  } else {
+    expect Calibration.from_forced_codes(positions, readings) fails :uncertain([8])
+    expect Calibration.from_sweep(positions, readings) fails :uncertain([8])
+  }
+}
+
 test "a sweep leaves out just the readings whose last three decisions agree" {
   actual = weights_of([1.0, 1.75, 3.25, 6.0])
   var readings = exact_readings(actual, List.filled_by(16, code => u64(code)))
