@@ -32,11 +32,21 @@ pub fn Sensor.new(labels: Weights, mismatch: Mismatch, noise: Fixed, seed: Int) 
 // Measures an input, with fresh noise in each comparison. One that's well out of range gives the
 // nearest end's code.
 pub fn Sensor.measure(edit self, input: Fixed) -> u64 {
+  claim @weights == old @weights and @noise == old @noise and result <= @weights.largest_code()
+
+  // Without a gap, noise adds no more than its own size to the error.
+  claim if @weights.gaps().is_empty() and is_in_range(@weights, input) {
+    -@noise.raw <= input.raw - @weights.value_of(result) < @weights.step().raw + @noise.raw
+  }
+
   var errors = List<Fixed>()
   for _ in 0..@weights.positions() {
+    invariant every error in errors { -@noise.raw <= error.raw <= @noise.raw }
+
     errors.push(Fixed { raw: @rng.below(2 * @noise.raw + 1) - @noise.raw })
   }
 
+  prove if @weights.gaps().is_empty() { are_within_margins(@weights, errors, @noise.raw) }
   @measure_with_errors(input, errors)
 }
 
