@@ -1,6 +1,9 @@
 // These go the whole way, from a simulated sensor to decoded values and reported gaps.
 
-import ./samples { Lean, convert, leads_for, plain_sum, units, weights_of, whole_range }
+import random
+import ./samples {
+  Lean, convert, leads_for, plain_sum, random_code, units, weights_of, whole_range,
+}
 
 // Sweeps the sensor's range, and a twentieth more at each end.
 fn sweep_past_ends(edit device: Sensor, count: Size) -> List<Reading> {
@@ -154,4 +157,54 @@ test "a sensor with a gap at position 1 can give the very same sweep as one with
   for reading in sweep_by(gapped, :bottom, 1000) {
     expect convert(gapless, leads, reading.reference) == reading.code
   }
+}
+
+test "forced codes find a gap at any position, and no other" {
+  position = each(1..10)
+  actual = with_gap(1.8, position, each(0.1, 1.7, 40.0))
+  var rng = random.new(position)
+  readings = List.filled_by(2000, _ => {
+    code = random_code(actual.positions(), edit rng)
+    noise = units(0.2 * rng.float() - 0.1)
+    Reading { code, reference: Fixed { raw: plain_sum(actual, code).raw + noise.raw } }
+  })
+
+  found = Calibration.from_forced_codes(actual.positions(), readings).weights.gaps()
+  expect found.map(gap => gap.position) == [position]
+  expect (found[0].width.to_float() - actual.gaps()[0].width.to_float()).abs() < 0.05
+}
+
+// This is rule 5 as a user meets it, with margins and values that come only from learned weights.
+test "mistakes within half of the learned margins leave a decoded value right to a step" {
+  actual = weights_of(powers(each(1.65, 1.8, 1.95)))
+  learned =
+    Calibration.from_sweep(actual.positions(), sweep_by(actual, each(Lean.all), 1500)).weights
+  decoder = Decoder.new(learned)
+  device = Sensor.new(actual, 0.0, units(0.0), seed: 0)
+  halves = learned.margins().map(margin => max(margin.raw, 0) / 2)
+  var rng = random.new(1), worst = 0
+  for input in whole_range(actual, 700) {
+    errors = halves.map(half => Fixed { raw: half * (2 * rng.below(2) - 1) })
+    worst =
+      max(worst, (decoder.exact(device.measure_with_errors(input, errors)).raw - input.raw).abs())
+  }
+
+  expect worst <= actual.step().raw
+}
+
+// A sweep can miss a gap that's narrower than a step, so rule 5 holds only with this allowance.
+test "a gap that a sweep misses adds no more than its own width to the error" {
+  set_time_limit(120s)
+  width = each(0.1, 0.3, 0.6, 0.9)
+  actual = with_gap(each(1.65, 1.8, 1.95), each(1, 2, 3), width)
+  readings = sweep_by(actual, each(Lean.all), 1500)
+  found = Calibration.from_sweep(actual.positions(), readings) catch refusal {
+    expect refusal is :unmeasured_gap(_) | :indistinguishable(_)
+    return
+  }
+
+  if not found.weights.gaps().is_empty() { return }
+  decoder = Decoder.new(found.weights)
+  errors = readings.map(reading => decoder.exact(reading.code).raw - reading.reference.raw)
+  expect errors.all(error => error.abs() <= units(1.0 + width).raw)
 }
