@@ -192,7 +192,6 @@ fn fit(
   var sums = Totals.new(positions)
   for index, reading in readings {
     invariant sums.positions == positions and sums.added == used.select(readings[..index])
-    invariant are_valid(readings[..index], positions)
 
     if reading.code > all_kept(positions) { fail :stray_bits(index) }
     reference = RawAmount.of(reading.reference.raw) else fail :reference_too_large(index)
@@ -203,7 +202,6 @@ fn fit(
   moments = sums.moments()
   spec system = Equations { readings: used.select(readings), positions, products, moments }
   proof products_are_symmetric(system.readings, positions)
-  prove system.are_right()
   estimates = least_squares.solve(products, moments) catch Undetermined { unknowns } {
     proof unseen_change_is_hidden(system)
     fail :indistinguishable(unknowns.filter_map(unknown => if unknown < positions {

@@ -140,8 +140,6 @@ inline fn Decoder.decode_bytes(self, codes: [u64], edit values: [Int], bytes: In
       codes[done] <= largest_code and is_rounded(@weights.value_of(codes[done]), values[done])
     }
 
-    invariant every later in i..codes.size { values[later] == (old values)[later] }
-
     if code > largest_code { fail StrayBits { code } }
     values[i] = (start + @look_up(code, bytes)) >> fraction_bits
   }

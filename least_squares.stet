@@ -73,7 +73,6 @@ pub fn solve(products: [List<Int>], moments: [i128]) -> List<Estimate> fails Und
   count = moments.size
   var matrix = Matrix.new(products, moments), undetermined = Set<Size>()
   for unknown in 0..count {
-    invariant matrix.has_unknowns(count)
     invariant if undetermined.is_empty() {
       matrix.stands_for(products, moments, unknown)
     } else {

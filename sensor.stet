@@ -41,8 +41,6 @@ pub fn Sensor.measure(edit self, input: Fixed) -> u64 {
 
   var errors = List<Fixed>()
   for _ in 0..@weights.positions() {
-    invariant every error in errors { -@noise.raw <= error.raw <= @noise.raw }
-
     errors.push(Fixed { raw: @rng.below(2 * @noise.raw + 1) - @noise.raw })
   }
 

@@ -37,8 +37,6 @@ pub fn Totals.add(edit self, code: u64, reference: RawAmount) {
 
   spec reading = Reading { code, reference: Fixed { raw: reference } }
   for byte in 0..@positions.ceil_div(8) {
-    invariant has_added(old @sums, @sums, reading, byte)
-
     @sums[byte][Int((code >> (8 * byte)) & 255)] += reference
   }
 

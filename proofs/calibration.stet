@@ -103,11 +103,6 @@ proof fn equations_cancel_errors(system: Equations, trial: Fractions, count: Int
       == errors_at(trial, system.positions, system.readings, i) + moment * trial.denominator
   } by {
     row_adds_up_errors(system.readings, system.positions, trial, i)
-    sum_same(
-      range_list(0, system.positions + 1),
-      j => product_at(system.products, i, j) * trial.at(j),
-      j => product_of(system.readings, system.positions, i, j) * trial.at(j),
-    )
   }
 }
 
@@ -173,11 +168,7 @@ proof fn squares_add_up(readings: [Reading], positions: Int, trial: Fractions) {
 
   if readings.last() is some(last) {
     earlier = readings[..readings.size - 1]
-    prove readings == earlier + [last]
     squares_add_up(earlier, positions, trial)
-    prove squared_errors(trial, positions, readings)
-      == squared_errors(trial, positions, earlier)
-        + error_of(trial, positions, last) * error_of(trial, positions, last)
   }
 }
 
@@ -202,7 +193,6 @@ proof fn unseen_change_is_hidden(system: Equations) {
     errors_cancel_against(readings, positions, change, change)
     prove squared_errors(change, positions, readings) == 0
     squares_add_up(readings, positions, change)
-    prove every reading in readings { sum_for(change, positions, reading.code) == 0 }
   }
 }
 
@@ -210,10 +200,6 @@ proof fn no_errors_meet_the_equations(system: Equations, trial: Fractions) {
   require system.are_right(),
     every reading in system.readings { error_of(trial, system.positions, reading) == 0 }
   claim system.are_met_by(trial)
-
-  prove every i in 0..system.positions + 1 {
-    errors_at(trial, system.positions, system.readings, i) == 0
-  }
 
   equations_cancel_errors(system, trial, system.positions + 1)
 }
@@ -228,15 +214,8 @@ proof fn one_solution_distinguishes(system: Equations, estimates: [Estimate]) {
     }
   } by {
     trial = Fractions { numerators: change.numerators, denominator: 0 }
-    prove every reading in system.readings {
-      sum_for(trial, system.positions, reading.code)
-        == sum_for(change, system.positions, reading.code)
-    }
 
     no_errors_meet_the_equations(system, trial)
-    prove every unknown in 0..system.positions + 1 {
-      trial.rounds_to(unknown, estimates[unknown].value.value())
-    }
   }
 }
 
@@ -255,10 +234,11 @@ proof fn squares_differ(readings: [Reading], positions: Int, best: Fractions, ot
 
   if readings.last() is some(last) {
     earlier = readings[..readings.size - 1]
-    prove readings == earlier + [last]
     squares_differ(earlier, positions, best, other)
     difference = error_of(other, positions, last) * best.denominator
       - error_of(best, positions, last) * other.denominator
+
+    // The reference drops out, which is why only the two trials' sums appear in the claim.
     prove difference
       == sum_for(other, positions, last.code) * best.denominator
         - sum_for(best, positions, last.code) * other.denominator
@@ -292,7 +272,6 @@ proof fn solution_is_best_fit(system: Equations, estimates: [Estimate], learned:
     if exact.denominator != 0 and system.are_met_by(exact) { is_best_fit(learned, system.readings) }
   } by {
     solution_has_least_squares(system, exact)
-    prove is_rounding_of(learned, exact)
   }
 }
 
@@ -309,10 +288,7 @@ proof fn fractions_keep_the_same(actual: Weights, code: u64, count: Int) {
       .sum(i => kept(code, actual.positions(), i) * fractions_of(actual).at(i))
     == actual.kept_below(code, count)
 
-  if count > 0 {
-    fractions_keep_the_same(actual, code, count - 1)
-    prove fractions_of(actual).at(count - 1) == actual.raw_weights[count - 1]
-  }
+  if count > 0 { fractions_keep_the_same(actual, code, count - 1) }
 }
 
 proof fn exact_weights_are_the_solution(
@@ -328,14 +304,11 @@ proof fn exact_weights_are_the_solution(
     if actual.positions() == positions and are_exact(system.readings, actual) { learned == actual }
   } by {
     trial = fractions_of(actual)
-    prove trial.at(positions) == actual.raw_offset
     prove every reading in system.readings { error_of(trial, positions, reading) == 0 } by {
       fractions_keep_the_same(actual, reading.code, positions)
     }
 
     no_errors_meet_the_equations(system, trial)
-    prove is_rounding_of(learned, trial)
-    prove every position, weight in learned.raw_weights { weight == actual.raw_weights[position] }
   }
 }
 

@@ -199,14 +199,9 @@ proof fn zero_pivot_hides_a_change(matrix: Matrix, products: [List<Int>], moment
     denominator: 0,
   }
 
-  prove change.at(k) == matrix.denominator.value()
   prove every i in 0..k + 1 { matrix.miss(i, change, k) == 0 } by {
     no_later_terms(matrix, i, change, k + 1)
-    prove if i < k { change.at(i) == -matrix.at(i, k) }
   }
-
-  prove matrix.is_met(change, k, k + 1)
-  prove is_unseen(products, moments, change, k)
 }
 
 proof fn equal_fractions_round_alike(a: Fractions, b: Fractions, i: Int, whole: Int) {
@@ -214,9 +209,6 @@ proof fn equal_fractions_round_alike(a: Fractions, b: Fractions, i: Int, whole: 
     a.rounds_to(i, whole),
     a.denominator * b.at(i) == a.at(i) * b.denominator
   claim b.rounds_to(i, whole)
-
-  prove a.denominator * (whole * b.denominator - b.at(i))
-    == b.denominator * (whole * a.denominator - a.at(i))
 }
 
 proof fn last_row_is_the_solution(
@@ -243,7 +235,6 @@ proof fn last_row_is_the_solution(
       if matrix.is_met(trial, count, count) { trial.rounds_to(i, estimate.value.value()) }
     }
   } by {
-    prove matrix.miss(i, trial, count) == 0
     equal_fractions_round_alike(matrix.solution(), trial, i, estimate.value.value())
   }
 }

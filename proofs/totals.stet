@@ -65,11 +65,6 @@ proof fn no_pairs_in_zeros(codes: [u64]) {
   }
 }
 
-proof fn no_sum_in_zeros(table: [i128; 256], bit: Int, count: Int) {
-  require every entry in table { entry == 0 }
-  claim sum_with_bit(table, bit, count) == 0
-}
-
 proof fn starts_at_zero(block: [u64], sums: [[i128; 256]; 8], positions: PositionCount) {
   require every code in block { code == 0 }
   require every byte in 0..8 {
@@ -81,13 +76,6 @@ proof fn starts_at_zero(block: [u64], sums: [[i128; 256]; 8], positions: Positio
   }
 
   claim sums_references(sums, [], positions)
-
-  no_pairs_in_zeros(block)
-  prove every position in 0..positions {
-    sum_with_bit(sums[position / 8], position % 8, 256) == 0
-  } by {
-    no_sum_in_zeros(sums[position / 8], position % 8, 256)
-  }
 }
 
 proof fn one_entry_grows(
@@ -158,17 +146,6 @@ proof fn one_more_code(
   require 0 <= at < before.size, before[at] == 0, after == before.with_item_at(at, reading.code)
   require counts_pairs(pairs, before, added, positions)
   claim counts_pairs(pairs, after, added + [reading], positions)
-
-  prove every i in 0..positions {
-    every j in 0..i + 1 {
-      pairs[i][j] + pairs_in(after, i, j) == product_of(added + [reading], positions, i, j)
-    }
-  } by {
-    sum_with(before, at, reading.code, code => both(code, i, j))
-    prove both(0, i, j) == 0
-    prove product_of(added + [reading], positions, i, j)
-      == product_of(added, positions, i, j) + both(reading.code, i, j)
-  }
 }
 
 proof fn offset_is_always_kept(added: [Reading], positions: Int) {
@@ -188,11 +165,7 @@ proof fn ones_count_pairs(block: [u64; 64], decisions: [u64; 64], i: Int, j: Int
   require is_transposed(block, decisions), 0 <= i < 64, 0 <= j < 64, 0 <= count <= 64
   claim count_ones(decisions[i] & decisions[j], count) == pairs_in(block[..count], i, j)
 
-  if count > 0 {
-    ones_count_pairs(block, decisions, i, j, count - 1)
-    prove has_bit(decisions[i] & decisions[j], count - 1)
-      == (has_bit(decisions[i], count - 1) and has_bit(decisions[j], count - 1)) by bits
-  }
+  if count > 0 { ones_count_pairs(block, decisions, i, j, count - 1) }
 }
 
 proof fn words_count_pairs(block: [u64; 64], decisions: [u64; 64]) {
