@@ -156,8 +156,12 @@ type Fit { calibration: Calibration, scattered: List<Run> }
 fn hidden_gap(found: Fit) -> Position? {
   learned = found.calibration.weights
   margins = learned.margins()
+
+  // A fit shows about a quarter of a gap that scatters both of its runs. If only one is scattered,
+  // it may show next to nothing, so what it shows has to be unmistakable.
+  too_narrow = if found.scattered.size == 1 { learned.step().raw } else { 0 }
   for run in found.scattered {
-    if margins[run.position].raw >= 0 { return run.position }
+    if -margins[run.position].raw <= too_narrow { return run.position }
   }
 
   // A weight that's well above the next position's is kept only at the edges of earlier decisions,

@@ -375,3 +375,43 @@ test "a sweep leaves out just the readings whose last three decisions agree" {
 test "a reading that would be left out is still checked" {
   expect Calibration.from_sweep(4, readings_of([(0b1_0000, 0.0)])) fails :stray_bits(0)
 }
+
+// Every code once, with references that are exact but for one last bit.
+fn nearly_exact(amounts: [F64]) -> List<Reading> {
+  var readings =
+    exact_readings(weights_of(amounts), List.filled_by(1 << amounts.size, code => u64(code)))
+  readings[1].reference.raw += 100
+  readings
+}
+
+test "a sweep is refused if a low weight is over an eighth above the next, with under a step of gap" {
+  expect Calibration.from_sweep(5, nearly_exact([1.0, 1.9, 1.6, 4.0, 8.0])) fails :unmeasured_gap(1)
+  expect Calibration.from_sweep(5, nearly_exact([1.0, 2.0, 4.9, 4.0, 8.0])) fails :unmeasured_gap(2)
+  expect Calibration.from_sweep(5, nearly_exact([1.0, 2.0, 4.0, 7.0, 6.2])) fails :unmeasured_gap(3)
+
+  expect Calibration.from_sweep(5, nearly_exact([1.0, 2.0, 4.0, 7.0, 6.3])) succeeds
+  expect Calibration.from_sweep(5, nearly_exact([1.0, 2.0, 5.1, 4.0, 8.0])) succeeds
+  expect Calibration.from_sweep(6, nearly_exact([1.0, 2.0, 4.0, 7.0, 12.0, 8.0])) succeeds
+  expect Calibration.from_forced_codes(5, nearly_exact([1.0, 2.0, 4.9, 4.0, 8.0])) succeeds
+}
+
+test "a sweep's second fit keeps to the noise limit too" {
+  actual = weights_of([1.0, 1.8, 5.5, 5.83, 10.5, 18.9, 34.0])
+  leads = leads_for(actual, Lean.bottom)
+  swept = whole_range(actual, 800)
+    .map(reference => Reading { code: convert(actual, leads, reference), reference })
+
+  // Only the second fit needs a run of three, and it gets just one.
+  readings = swept.filter(reading => 1 <= reading.code & 7 <= 4)
+    + swept.filter(reading => reading.code == 0b1000)[..1]
+  expect Calibration.from_sweep(7, readings).weights.gaps().any(gap => gap.position == 2)
+  expect Calibration.from_sweep(7, readings, max_noise_gain: 0.5) fails :unmeasured_gap(2)
+}
+
+test "a refusal says what to look at" {
+  expect "{Refusal.stray_bits(7)}" == "reading 7 has a bit above the sensor's positions"
+  expect "{Refusal.indistinguishable([3, 9])}".ends_with("the weights of positions [3, 9]")
+  expect "{Refusal.uncertain([4])}".ends_with("positions [4] within max_noise_gain")
+  expect "{Refusal.implausible(:not_positive(2))}".ends_with("position 2 isn't above zero")
+  expect "{Refusal.unmeasured_gap(2)}".starts_with("position 2 seems to have a gap")
+}
