@@ -20,5 +20,5 @@
 - A reading with a stray bit or a reference out of range refuses the whole calibration, even if it would have been left out.
 - A fit with a weight at or below zero is refused.
 - A sweep is refused if the readings that it keeps can't distinguish the weights. That happens with fewer than three positions. It can happen when a weight is so oversized that it passes the one above it, or below base 1.47 with a converter that decides at an edge of its margins.
-- A sweep's readings that end in 01, 10, 011 or 100 are *scattered* if there are at least 32, and their mean error is over a quarter of a step and over 1.6 times the others'. If just one ending is, the fit is tried again without it. A sweep is refused if one ending is still scattered and its position shows no more than a step of gap, or if several are and one's position shows none.
+- A sweep's readings that end in 01, 10, 011 or 100 are *scattered* if there are at least 32, and their mean error is over a quarter of a step and over 1.6 times the others'. If just one ending is, the fit is tried again without it, and with the endings 0111 and 1000 unless position 3 shows a gap. A sweep is refused if one ending is still scattered and its position shows no more than a step of gap, or if several are and one's position shows none.
 - A sweep that isn't exact is refused if position 1, 2 or 3 comes out over an eighth larger than the one above it, yet shows no more than a step of gap.

@@ -18,9 +18,9 @@ fn main() {
   // With real hardware, make a Reading { code, reference } for each known input.
   readings = sensor.sweep(Fixed.whole(0), Fixed.whole(48_000), 5000)
   learned = Calibration.from_sweep(18, readings).weights
-  for gap in learned.gaps() {
-    if gap.width > learned.step() { Console.print("values are missing at position {gap.position}") }
-  }
+
+  // Even a healthy sensor may show a narrow gap at position 1 or 2. See "Calibrating".
+  for gap in learned.gaps() { Console.print("gap at position {gap.position}, {gap.width} wide") }
 
   code = sensor.measure(Fixed.whole(30_000))
   Console.print("{Decoder.new(learned).decode(code)}")  // 30000
@@ -50,9 +50,12 @@ demo/main.stet calibrates a healthy joystick and a faulty one. Build and run it 
 ## Calibrating
 The fit is by least squares, solved exactly in integers and then rounded to `Fixed`. It's refused, with the positions at fault, if other weights would fit just as well, or if a weight's error would be more than `max_noise_gain` times a reading's. That's an optional third argument, and 4 by default.
 
-Sweep the whole range, with a few thousand readings. `from_sweep` leaves out those whose last three decisions agree, since the input may have been in a gap or out of range. `readings_used` counts the rest. It doesn't look for wrong references, so check that `worst_error` is near your sensor's noise.
+Sweep the whole range, with a few thousand readings. `from_sweep` leaves out those whose last three decisions agree, since the input may have been in a gap or out of range. A gap at position 1 or 2 shows up as larger errors among the codes that end in 01, 10, 011 or 100. It then tries to fit without those, and refuses with `unmeasured_gap` if the weights would still hide the gap. `readings_used` counts the readings in the final fit. It doesn't look for wrong references, so check that `worst_error` is near your sensor's noise.
 
-The sensor's own rounding limits what a sweep can learn. In base 1.8 the smallest weights come out about a quarter of a step low, and in lower bases up to a step off. So a gap that's narrower than a step may not be real, and the width of a gap in the lowest three positions is only rough.
+**A sweep can't settle whether positions 0 to 3 have a gap. Forced codes can.** The sensor's own rounding limits what a sweep learns, and a sensor with a gap at position 1 can give the very same sweep as one without. After a sweep:
+- In base 1.8 the smallest weights come out about a quarter of a step low, and in lower bases up to a step off. So a gap that's narrower than a step may not be real.
+- A real gap at position 1 or 2 can be reported at a quarter of its width, or less if its weight passes the one above.
+- A gap that's narrower than a step can be missed. So can a wider one, if there's a second gap, if the noise is near half a step, or if there are only a few hundred readings. Values near a missed gap can be off by its width as well as a step.
 
 ## Speed
 These are from bench/main.stet, on one core of an x86-64 server.
@@ -66,14 +69,28 @@ These are from bench/main.stet, on one core of an x86-64 server.
 | Calibrating from 10 million readings | 110 ms | 240 ms |
 
 ## What's proved
+**Decoding**
 - For any weights and any code, `decode` and `decode_into` give the exact sum, rounded once, and `exact` gives it unrounded. They fail just when a code has a stray bit. Given a `values` as long as `codes`, they can't panic, and `decode` and `decode_into` don't allocate.
-- `margins` gives the margins defined above. `gaps` reports every weight that the later ones can't cover, with its shortfall, and no others.
-- If an input is in range and each of the simulated sensor's mistakes is within half of its position's margin, the code is within one step of the input. Larger mistakes and gaps add only their greatest excess. That's proved of `measure_with_errors`. The noise that `measure` gives it is only tested.
+- When `decode_into` fails, it names the first code with a stray bit. The values before that one are decoded, and the rest are unchanged.
+
+**Calibration,** for any readings at 1 to 64 positions, by either call
+- You never get weights that the readings can't distinguish: any change to the weights or the offset would change the sum for some reading's code.
+- The weights and the offset are a least-squares fit to the readings that were used, each rounded to the nearest `Fixed`. `readings_used` and `worst_error` are right for those readings. `from_forced_codes` uses every reading. Of `from_sweep`, it's proved only that it chooses them by their codes' last four bits.
+- If some weights give every reading exactly, and you get weights at all, you get those.
+- It's refused for a stray bit or a reference out of range just when some reading has one. Otherwise it's refused as `indistinguishable` just when the readings can't distinguish the weights. For a sweep, that's the readings of its first fit.
+
+These cover the calls that return, and it isn't proved that calibration can't panic. They rely on the solver's divisions leaving no remainder, which is checked on every call.
+
+**Margins and gaps**
+- `margins` gives the margins defined above. `gaps` reports every weight that the later ones can't cover, with its shortfall, and no others. Each is listed once, lowest first.
+- If an input is in range and each of the simulated sensor's mistakes is within half of its position's margin, the code is within one step of the input. Larger mistakes and gaps add only their greatest excess. Without a gap, the noise in `measure` adds no more than its own size.
+
+Both are about the weights that a report or a sensor is given. They carry over to a sensor's true weights when the readings are exact, but with noise or a sweep, that's only tested.
 
 ## What's only tested
-Calibration is tested, and not proved:
-- Exact readings give back the exact weights, at widths up to 64 positions, and noisy ones give a least-squares fit.
-- For every set of three-bit codes, it's refused exactly when a separate search finds other weights that fit as well. Wider codes and the noise limit are tested by example.
-- Sweeps of simulated sensors decode to within a unit, and find an oversized weight's gap.
-
-So are the limits on weights, the labels, and the conversions to and from floats.
+- **Which positions a refusal names.** They're compared with a full search for every set of three-bit codes, and with a separate elimination at up to 64 positions. A bad reading's index is tested by example.
+- **The noise limit.** It's compared with gains that are measured by moving one reading at a time, at up to 14 positions, and by example at 20.
+- **That good readings aren't refused** as `uncertain`, `implausible` or `unmeasured_gap`, and that bad ones are. The signs of a low gap are statistical, so a healthy sensor could be refused, though that's rare.
+- **Which readings a sweep uses,** and how near its weights come to the true ones. Sweeps of simulated sensors decode to within a unit, and find an oversized weight's gap. The tests also sweep noiseless converters in bases from about 1.5 to 2, which decide at the bottom, the middle or the top of their margins. There, a lone gap of over a step is reported or the sweep is refused, and with the simulated sensor's decisions, mistakes within half of the learned margins leave the exact sum right to a step.
+- **That noisy forced codes find a gap** at any position but 0, and no other.
+- The limits on weights, the labels, and the conversions to and from floats.

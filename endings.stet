@@ -2,8 +2,8 @@
 //
 // An input inside a gap uses up the later weights, so its code ends in a run of equal decisions
 // that's as long as the gap's position. Fitting such readings inflates the small weights, which can
-// hide the very gap that caused them. Long runs are rare, so they're always left out. Short ones
-// are most of a sweep, so they're left out only when their errors give them away.
+// hide the very gap that caused them. Long runs are rare, so the first fit leaves them out.
+// Short ones are most of a sweep, so they're left out only when their errors give them away.
 
 import ./fixed { Fixed }
 import ./readings { Reading }
