@@ -57,6 +57,13 @@ test "a sweep of only the lower half can't find the top weight" {
   expect Calibration.from_sweep(14, readings) fails :indistinguishable([13])
 }
 
+test "a sweep that's too sparse is still refused when it's run a hundred times" {
+  var device = Sensor.new(Weights.geometric(14, units(1.8)), 0.02, units(0.0), seed: 29)
+  var readings = List<Reading>()
+  for _ in 0..each(1, 100) { readings.extend(device.sweep(units(0.0), units(4600.0), 36)) }
+  expect Calibration.from_sweep(14, readings) fails :uncertain(_)
+}
+
 fn sweep_by(actual: Weights, lean: Lean, count: Int) -> List<Reading> {
   leads = leads_for(actual, lean)
   whole_range(actual, count)
