@@ -293,15 +293,19 @@ test "measuring each weight alone has a noise gain of the square root of two" {
   ])
 }
 
-// Measures each weight's noise gain from its meaning: move one reading at a time, and add up the
-// squares of how far the weight follows.
-fn gains_by_nudging(positions: Int, readings: [Reading]) -> List<F64> {
+// Measures each weight's noise gain from its meaning: make one error at a time, and add up the
+// squares of how far the weight follows. In a sweep, one error moves every reading of a code.
+fn gains_by_nudging(is_sweep: Bool, positions: Int, readings: [Reading]) -> List<F64> {
   nudge = units(1000.0).raw
   at_rest = Calibration.from_forced_codes(positions, readings, F64.infinity()).weights.list()
   var squares = List.filled(positions, 0.0)
-  for i in 0..readings.size {
+  for i, first in readings {
+    if is_sweep and readings[..i].any(earlier => earlier.code == first.code) { continue }
     var nudged = copy readings
-    nudged[i].reference.raw += nudge
+    for j, edit reading in nudged {
+      if j == i or is_sweep and reading.code == first.code { reading.reference.raw += nudge }
+    }
+
     moved = Calibration.from_forced_codes(positions, nudged, F64.infinity()).weights.list()
     for position, edit square in squares {
       square += (F64(moved[position].raw - at_rest[position].raw) / F64(nudge)).powi(2)
@@ -325,10 +329,15 @@ test "the noise limit refuses just the weights that a reading's error would move
     if not is_sweep or 0 < code & 7 < 7 { codes.push(code) }
   }
 
+  // A few codes come up many times, as they do where a joystick rests.
+  for _ in 0..each(0, 3) {
+    codes.grow_by(1 + rng.below(12), codes[rng.below(codes.size)])
+  }
+
   // A sweep leaves these out, so they mustn't make it any surer.
-  if is_sweep { codes.extend([0, 7]) }
+  if is_sweep { codes.extend([0, 7, 0, 7]) }
   readings = exact_readings(actual, codes)
-  gains = gains_by_nudging(positions, used_by(is_sweep, readings))
+  gains = gains_by_nudging(is_sweep, positions, used_by(is_sweep, readings))
   for limit in gains.flat_map(gain => [gain * 0.9999, gain * 1.0001]) {
     too_noisy = List.filled_by(positions, i => i).filter(i => gains[i] > limit)
     found = calibrate(is_sweep, positions, readings, limit) catch :uncertain(named) {
@@ -338,6 +347,31 @@ test "the noise limit refuses just the weights that a reading's error would move
 
     expect too_noisy.is_empty() and found.weights == actual
   }
+}
+
+// The positions that a sweep is refused for at this limit, if that's why it's refused.
+fn uncertain_in(positions: Int, readings: [Reading], limit: NoiseGain) -> List<Position> {
+  _ = Calibration.from_sweep(positions, readings, limit) catch refusal {
+    if refusal is :uncertain(named) { return named }
+  }
+
+  []
+}
+
+test "a sweep is no surer for being repeated, even if its references drift a little" (seed: Int) {
+  var rng = random.new(seed)
+  actual = weights_of(List.filled_by(4 + rng.below(12), i => 1.8.powi(i) + 0.1 * rng.float()))
+  leads = leads_for(actual, Lean.all[rng.below(3)])
+  once = whole_range(actual, 20 + rng.below(80))
+    .map(reference => Reading { code: convert(actual, leads, reference), reference })
+
+  var repeated = List<Reading>()
+  for _ in 0..2 + rng.below(50) { repeated.extend(once) }
+  for edit reading in repeated { reading.reference.raw += rng.below(1000) }
+
+  limit = 0.3 + 4.0 * rng.float()
+  expect uncertain_in(actual.positions(), repeated, limit)
+    == uncertain_in(actual.positions(), once, limit)
 }
 
 test "a gain of exactly the limit is allowed" {
