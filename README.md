@@ -48,7 +48,7 @@ demo/main.stet calibrates a healthy joystick and a faulty one. Build and run it 
 - **Margins.** The *step* is the smallest weight. A position's margin is the sum of the later weights and one step, less its own weight. A sensor that decides in the middle of that margin can be wrong by half of it either way. A margin below zero is a *gap*.
 
 ## Calibrating
-The fit is by least squares, solved exactly in integers and then rounded to `Fixed`. It's refused, with the positions at fault, if other weights would fit just as well, or if a weight's error would be more than `max_noise_gain` times a reading's. That's an optional third argument, and 4 by default.
+The fit is by least squares, solved exactly in integers and then rounded to `Fixed`. It's refused, with the positions at fault, if other weights would fit just as well, or if a weight's error would be more than `max_noise_gain` times a reading's. That's an optional third argument, and 4 by default. In a sweep, readings with the same code are taken to share one error, since the sensor rounds the same way each time. So it takes new references to meet the limit, and not repeats.
 
 Sweep the whole range, with a few thousand readings. `from_sweep` leaves out those whose last three decisions agree, since the input may have been in a gap or out of range. A gap at position 1 or 2 shows up as larger errors among the codes that end in 01, 10, 011 or 100. It then tries to fit without those, and refuses with `unmeasured_gap` if the weights would still hide the gap. `readings_used` counts the readings in the final fit. It doesn't look for wrong references, so check that `worst_error` is near your sensor's noise.
 
@@ -89,7 +89,7 @@ Both are about the weights that a report or a sensor is given. They carry over t
 
 ## What's only tested
 - **Which positions a refusal names.** They're compared with a full search for every set of three-bit codes, and with a separate elimination at up to 64 positions. A bad reading's index is tested by example.
-- **The noise limit.** It's compared with gains that are measured by moving one reading at a time, at up to 14 positions, and by example at 20.
+- **The noise limit.** It's compared with gains that are measured by moving one reading at a time, or in a sweep one code's readings, at up to 14 positions, and by example at 20. Repeating a sweep doesn't help it to pass.
 - **That good readings aren't refused** as `uncertain`, `implausible` or `unmeasured_gap`, and that bad ones are. The signs of a low gap are statistical, so a healthy sensor could be refused, though that's rare.
 - **Which readings a sweep uses,** and how near its weights come to the true ones. Sweeps of simulated sensors decode to within a unit, and find an oversized weight's gap. The tests also sweep noiseless converters in bases from about 1.5 to 2, which decide at the bottom, the middle or the top of their margins. There, a lone gap of over a step is reported or the sweep is refused, and with the simulated sensor's decisions, mistakes within half of the learned margins leave the exact sum right to a step.
 - **That noisy forced codes find a gap** at any position but 0, and no other.

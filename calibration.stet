@@ -6,6 +6,7 @@ import ./decoder { Decoder }
 import ./endings { Endings, Run, Scatter, every_ending }
 import ./fixed { Fixed }
 import ./least_squares { Estimate, Fractions, Undetermined, is_unseen, product_at, solves }
+import ./noise { Errors, uncertain_positions }
 import ./readings {
   Reading, are_exact, can_distinguish, error_of, has_least_squares, is_best_fit, is_rounding_of,
   kept, moment_of, product_of, squared_errors, sum_for,
@@ -26,7 +27,7 @@ pub data Calibration {
 
 // A weight's error as a multiple of a reading's, in standard deviations. Readings can tell weights
 // apart in theory, yet so barely that their own noise would swamp the answer. Measuring each weight
-// alone has a gain of 1.4, and a sweep of thousands of readings has about 0.1.
+// alone has a gain of 1.4, and a sweep that finds thousands of different codes has about 0.1.
 pub type NoiseGain = F64 where it > 0.0
 
 const default_max_noise_gain = 4.0
@@ -53,7 +54,7 @@ pub Refusal is Shown {
       :indistinguishable(positions) =>
         "the readings can't distinguish the weights of positions {positions}"
       :uncertain(positions) =>
-        "more readings are needed to bring positions {positions} within max_noise_gain"
+        "more varied readings are needed to bring positions {positions} within max_noise_gain"
       :implausible(problem) => "in the best fit, {problem}"
       :unmeasured_gap(position) =>
         "position {position} seems to have a gap, which takes forced codes to measure"
@@ -85,12 +86,12 @@ pub fn Calibration.from_sweep(
       and not can_distinguish(endings.short_runs(positions).select(readings), positions))
 
   short_runs = endings.short_runs(positions)
-  var found = fit(positions, readings, max_noise_gain, short_runs)
+  var found = fit(positions, readings, max_noise_gain, short_runs, :shared_by_code)
 
   // If a gap has scattered just one run, the other readings may be able to measure it.
   if found.scattered is [run] {
     settled = short_runs.without(run, found.calibration.weights)
-    found = fit(positions, readings, max_noise_gain, settled) catch _ { found }
+    found = fit(positions, readings, max_noise_gain, settled, :shared_by_code) catch _ { found }
   }
 
   if hidden_gap(found) is some(position) { fail :unmeasured_gap(position) }
@@ -115,7 +116,7 @@ pub fn Calibration.from_forced_codes(
     == (are_valid(readings, positions) and not can_distinguish(readings, positions))
 
   proof every_ending_selects_all(readings)
-  fit(positions, readings, max_noise_gain, every_ending).calibration
+  fit(positions, readings, max_noise_gain, every_ending, :independent).calibration
 }
 
 spec fn are_valid(readings: [Reading], positions: PositionCount) -> Bool {
@@ -181,6 +182,7 @@ fn fit(
   readings: [Reading],
   max_noise_gain: NoiseGain,
   used: Endings,
+  errors: Errors,
 ) -> Fit fails Refusal {
   claim if succeeds {
     result.calibration.weights.positions() == positions
@@ -217,11 +219,7 @@ fn fit(
 
   proof one_solution_distinguishes(system, estimates)
 
-  var uncertain = List<Position>()
-  for position in 0..positions {
-    if estimates[position].noise_gain > max_noise_gain { uncertain.push(position) }
-  }
-
+  uncertain = uncertain_positions(positions, estimates, readings, used, errors, max_noise_gain)
   if not uncertain.is_empty() { fail :uncertain(uncertain) }
 
   learned = to_weights(estimates[..positions], estimates[positions]) catch problem {

@@ -435,11 +435,12 @@ test "a sweep's second fit keeps to the noise limit too" {
   swept = whole_range(actual, 800)
     .map(reference => Reading { code: convert(actual, leads, reference), reference })
 
-  // Only the second fit needs a run of three, and it gets just one.
+  // Only the second fit needs a run of three, and it gets just one. Its gain is over 1.1, and the
+  // first fit's is under 0.7.
   readings = swept.filter(reading => 1 <= reading.code & 7 <= 4)
     + swept.filter(reading => reading.code == 0b1000)[..1]
   expect Calibration.from_sweep(7, readings).weights.gaps().any(gap => gap.position == 2)
-  expect Calibration.from_sweep(7, readings, max_noise_gain: 0.5) fails :unmeasured_gap(2)
+  expect Calibration.from_sweep(7, readings, max_noise_gain: 0.9) fails :unmeasured_gap(2)
 }
 
 test "a refusal says what to look at" {

@@ -47,7 +47,8 @@ pub fn Endings.without(self, scattered: Run, first_fit: Weights) -> Endings {
 // A healthy sensor's runs differ in their mean errors by up to about 1.5 times.
 const max_error_ratio = 1.6
 
-// With fewer readings than this, a run's mean error could be high by chance.
+// With fewer readings than this, a run's mean error could be high by chance. Repeats count,
+// since a small sensor may have few references, and ignoring them would hide its gaps.
 const min_readings = 32
 
 // An error counts for at most this many steps, so that one wrong reference can't pass for a gap.

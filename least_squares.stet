@@ -7,9 +7,9 @@ part proofs/least_squares
 
 import big { Integer }
 
-// An unknown's best value, rounded once to a whole number. Its `noise_gain` is the standard
-// deviation that it would have if each observation had an independent error of deviation 1.
-pub data Estimate { value: Integer, noise_gain: F64 }
+// An unknown's best value, rounded once to a whole number. `covariances` has its covariance with
+// each unknown, if each observation had an independent error of deviation 1. It's a row of (XᵀX)⁻¹.
+pub data Estimate { value: Integer, covariances: List<F64> }
 
 // The unknowns that could change without changing the fit at all, in rising order.
 pub data Undetermined { unknowns: List<Size> }
@@ -198,7 +198,10 @@ fn Matrix.estimate(self, unknown: Size) -> Estimate {
 
   value = @rows[@rows.size - 1][unknown].div_rounded(@denominator, :half_even)
     else panic("a pivot isn't zero")
-  variance =
-    @rows[unknown][unknown].neg().divide_to_float(@denominator) else panic("a variance is finite")
-  Estimate { value, noise_gain: variance.sqrt() }
+  covariances = List.filled_by(@rows.size - 1, other => {
+    entry = @rows[max(unknown, other)][min(unknown, other)]
+    entry.neg().divide_to_float(@denominator) else panic("a covariance is finite")
+  })
+
+  Estimate { value, covariances }
 }

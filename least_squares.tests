@@ -15,7 +15,7 @@ test "a line through three points, worked by hand" {
   // The inverse of XᵀX is [[5, -3], [-3, 3]] / 6.
   estimates = fit([[1, 0], [1, 1], [1, 2]], [600, 0, 0])
   expect values(estimates) == [500, -300]
-  expect estimates.map(estimate => estimate.noise_gain) == [(5.0 / 6.0).sqrt(), 0.5.sqrt()]
+  expect estimates[0].covariances == [5.0 / 6.0, -0.5] and estimates[1].covariances == [-0.5, 0.5]
 }
 
 test "a value is rounded to the nearest whole number" {
