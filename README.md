@@ -74,8 +74,8 @@ These are from bench/main.stet, on one core of an x86-64 server.
 - When `decode_into` fails, it names the first code with a stray bit. The values before that one are decoded, and the rest are unchanged.
 
 **Calibration,** for any readings at 1 to 64 positions, by either call
-- You never get weights that the readings can't distinguish: any change to the weights or the offset would change the sum for some reading's code.
-- The weights and the offset are a least-squares fit to the readings that were used, each rounded to the nearest `Fixed`. `readings_used` and `worst_error` are right for those readings. `from_forced_codes` uses every reading. Of `from_sweep`, it's proved only that it chooses them by their codes' last four bits.
+- You never get weights that the readings can't distinguish: any change to the weights or the offset would change the sum for the code of some reading that was used.
+- The weights and the offset are a least-squares fit to the readings that were used, each rounded to the nearest `Fixed`. `readings_used` and `worst_error` are right for those readings. `from_forced_codes` uses every reading. `from_sweep` chooses them by their codes' last four bits, and never uses a code that ends in 0000 or 1111.
 - If some weights give every reading exactly, and you get weights at all, you get those.
 - It's refused for a stray bit or a reference out of range just when some reading has one. Otherwise it's refused as `indistinguishable` just when the readings can't distinguish the weights. For a sweep, that's the readings of its first fit.
 

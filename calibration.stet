@@ -76,7 +76,12 @@ pub fn Calibration.from_sweep(
   }
 
   claim if succeeds {
-    any used: Endings { result.is_fitted_to(used.select(readings)) }
+    any used: Endings {
+      not used.has(0b0000)
+        and not used.has(0b1111)
+        and can_distinguish(used.select(readings), positions)
+        and result.is_fitted_to(used.select(readings))
+    }
   }
 
   claim if succeeds { gives_exact_weights(result.weights, readings) }
@@ -187,6 +192,7 @@ fn fit(
   claim if succeeds {
     result.calibration.weights.positions() == positions
       and can_distinguish(readings, positions)
+      and can_distinguish(used.select(readings), positions)
       and result.calibration.is_fitted_to(used.select(readings))
       and gives_exact_weights(result.calibration.weights, readings)
   }

@@ -33,12 +33,16 @@ const runs_of_three: u16 = 0x0180
 
 // The readings to fit first. A run that fills the whole code may be past an end of the range.
 pub fn short_runs(positions: PositionCount) -> Endings {
+  claim not result.has(0b0000) and not result.has(0b1111)
+
   Endings { bits: u16(Run.all.filter(run => run.position < positions).sum(run => run.endings)) }
 }
 
 // The readings to fit again, without a scattered run. Runs of three make up for it, unless
 // the first fit shows that those are in a gap too.
 pub fn Endings.without(self, scattered: Run, first_fit: Weights) -> Endings {
+  claim result.has(0b0000) == @has(0b0000) and result.has(0b1111) == @has(0b1111)
+
   var bits = @bits & ~scattered.endings
   if first_fit.margins().get(3) is some(margin) and margin.raw >= 0 { bits |= runs_of_three }
   Endings { bits }
