@@ -215,3 +215,46 @@ test "a gap that a sweep misses adds no more than its own width to the error" {
   errors = readings.map(reading => decoder.exact(reading.code).raw - reading.reference.raw)
   expect errors.all(error => error.abs() <= units(1.0 + width).raw)
 }
+
+// A sweep places the small weights too low, and their errors add up in a code that ends in a run.
+test "in a low base, a sweep is right to a step except at the ends, and forced codes everywhere" {
+  actual = weights_of(powers(each(1.2, 1.3, 1.4, 1.5)))
+  readings = sweep_by(actual, :middle, 3000)
+  swept = Calibration.from_sweep(actual.positions(), readings).weights
+  expect furthest_off(swept, readings[150..2850]) <= 1.0
+  expect 1.0 < furthest_off(swept, readings) < 3.5
+
+  var rng = random.new(1)
+  levels = List.filled_by(2000, _ => {
+    code = random_code(actual.positions(), edit rng)
+    noise = units(0.2 * rng.float() - 0.1)
+    Reading { code, reference: Fixed { raw: plain_sum(actual, code).raw + noise.raw } }
+  })
+
+  forced = Calibration.from_forced_codes(actual.positions(), levels).weights
+  expect furthest_off(forced, readings) < 1.05
+}
+
+// The furthest that a reading is from its code's sum, in units. A step is at least one.
+fn furthest_off(learned: Weights, readings: [Reading]) -> F64 {
+  errors = readings.map(reading => plain_sum(learned, reading.code).raw - reading.reference.raw)
+  Fixed { raw: errors.map(error => error.abs()).max() else 0 }.to_float()
+}
+
+// No decision follows position 0, so a sweep sees where that position decides and nothing else.
+test "a sweep can't see that weight 0 is oversized, and forced codes can" {
+  actual = weights_of([7.0] + powers(1.8)[1..])
+  expect actual.gaps().map(gap => Int(gap.position)) == [0]
+
+  readings = sweep_by(actual, :middle, 1500)
+  swept = Calibration.from_sweep(actual.positions(), readings).weights
+  expect swept.list()[0] < units(1.0)
+
+  // That does no harm but at the ends of the range, where the code stops changing.
+  unsaturated = readings.filter(reading => 0 < reading.code < actual.largest_code())
+  expect furthest_off(swept, unsaturated) < 1.0
+
+  levels =
+    readings.map(reading => Reading { ..reading, reference: plain_sum(actual, reading.code) })
+  expect Calibration.from_forced_codes(actual.positions(), levels).weights.gaps() == actual.gaps()
+}
