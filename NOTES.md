@@ -1,7 +1,7 @@
 # Notes
 
 ## Open questions about the spec
-- **Should a sweep be refused below base 1.65?** There rules 3 and 5 conflict. The best fit to a sweep has its small weights too low, so a healthy sensor can read up to 4 steps off near the ends of its range, with no warning. Elsewhere it's right to a step, so the sweep is accepted. The alternatives are to refuse it, or to fit the points where the code changes and give up rule 3.
+- **Should a sweep be refused below base 1.65?** There rules 3 and 5 conflict. The best fit to a sweep has its small weights too low, so a healthy sensor can read up to 4 steps off near the ends of its range, with no warning. Elsewhere it's right to a step unless it makes a mistake, so the sweep is accepted. The alternatives are to refuse it, or to fit the points where the code changes and give up rule 3.
 - **Should the noise limit cover the offset and decoded values?** It covers each weight alone. At 64 positions, forced codes can pass it and still move the offset, or a sum, by 63 times a reading's error. Covering sums would refuse the usual way of measuring each weight once.
 - **Should a sparse or noisy sweep be refused?** The search for a low gap needs thousands of references, and noise under half a step. Without them it can miss a gap, yet the sweep is accepted if it meets the noise limit.
 - **Should a wrong reference be refused?** It's fitted like any other, and shows only in `worst_error`. Refusing it would take a limit from the caller.
