@@ -1,6 +1,6 @@
 // Learns a sensor's weights from readings of known references.
 
-part proofs/calibration
+part redundancy, proofs/calibration
 
 import ./decoder { Decoder }
 import ./endings { Endings, Run, Scatter, every_ending }
