@@ -1,6 +1,6 @@
 // Learns a sensor's weights from readings of known references.
 
-part redundancy, proofs/calibration
+part redundancy, tolerance, proofs/calibration
 
 import ./decoder { Decoder }
 import ./endings { Endings, Run, Scatter, every_ending }
@@ -11,6 +11,7 @@ import ./readings {
   Reading, are_exact, can_distinguish, error_of, has_least_squares, is_best_fit, is_rounding_of,
   kept, moment_of, product_of, squared_errors, sum_for,
 }
+import ./suspects
 import ./totals { Totals }
 import ./weights {
   InvalidWeights, Position, PositionCount, RawAmount, Weights, all_kept, max_amount,
@@ -21,7 +22,7 @@ pub data Calibration {
   // How many of the readings the weights were fitted to.
   readings_used: Size,
   // The furthest that one of those is from the exact sum for its code. If it's far above the
-  // sensor's noise and step, some reading is wrong.
+  // sensor's noise and step, some reading is wrong, and a tolerance can find it.
   worst_error: Fixed,
 }
 
@@ -156,7 +157,7 @@ spec fn gives_exact_weights(learned: Weights, readings: [Reading]) -> Bool {
   }
 }
 
-type Fit { calibration: Calibration, scattered: List<Run> }
+type Fit { calibration: Calibration, used: Endings, scattered: List<Run> }
 
 // Looks for signs of a low gap that a sweep's weights don't show.
 fn hidden_gap(found: Fit) -> Position? {
@@ -239,6 +240,7 @@ fn fit(
   (worst_error, scatter) = errors_of(learned, readings, used)
   Fit {
     calibration: Calibration { weights: learned, readings_used: sums.count, worst_error },
+    used,
     scattered: scatter.scattered_runs(),
   }
 }

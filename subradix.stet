@@ -23,3 +23,7 @@ pub type Reading = readings.Reading
 pub type Calibration = calibration.Calibration
 pub type Refusal = calibration.Refusal
 pub type NoiseGain = calibration.NoiseGain
+pub type Tolerance = calibration.Tolerance
+pub type Screened = calibration.Screened
+pub type WrongReading = calibration.WrongReading
+pub type Inconsistent = calibration.Inconsistent

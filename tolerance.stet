@@ -1,0 +1,105 @@
+// Calibrates with a tolerance, which sets wrong readings aside. suspects.stet proposes them, and
+// this file checks every rule on the answer.
+//
+// These calls have types of their own, because a new field in Calibration or a new case in Refusal
+// would stop a program that names them all from building.
+
+part of calibration
+
+// How far a reading may be from its code's sum, in the references' unit.
+pub type Tolerance = Fixed where it.raw >= 0
+
+// `error` is the reading's reference, less the exact sum for its code under the weights returned.
+pub data WrongReading { index: Size, error: Fixed }
+
+// The readings that were set aside, lowest index first, and the calibration of all the others.
+pub data Screened { calibration: Calibration, set_aside: List<WrongReading> }
+
+// The readings don't agree to within the tolerance, and no few could be singled out as wrong.
+pub data Inconsistent {}
+
+pub Inconsistent is Shown {
+  fn text(self) -> Text {
+    "the readings are inconsistent, so check them or the tolerance"
+  }
+}
+
+// With fewer than this in the final fit for each one set aside, the tolerance is probably too
+// tight.
+const min_used_per_set_aside = 20
+
+// Like `from_forced_codes`, but sets aside and lists the readings that are further off than
+// `tolerance`.
+pub fn Calibration.from_forced_codes_within(
+  positions: PositionCount,
+  readings: [Reading],
+  tolerance: Tolerance,
+  max_noise_gain: NoiseGain = default_max_noise_gain,
+) -> Screened fails Refusal | Inconsistent {
+  job = Job { positions, readings, tolerance, max_noise_gain }
+  if job.answer_without([]) is some(answer) { return answer }
+  job.answer_without(job.suspects_in(every_ending)) else fail Inconsistent {}
+}
+
+type Job {
+  positions: PositionCount,
+  readings: [Reading],
+  tolerance: Tolerance,
+  max_noise_gain: NoiseGain,
+}
+
+fn Job.suspects_in(self, used: Endings) -> List<Size> {
+  suspects.find(@positions, @readings, used, @tolerance)
+}
+
+// Calibrates without the readings at these rising indexes. It returns none if that isn't an answer,
+// and fails if it would be one but for the refusal. Call it first with no indexes, since the
+// refusals that come first are judged on all the readings.
+fn Job.answer_without(self, indexes: [Size]) -> Screened? fails Refusal {
+  remaining = without(@readings, indexes)
+  found = fit(@positions, remaining, @max_noise_gain, every_ending, :independent) catch refusal {
+    is_final = if refusal is :uncertain(_) | :implausible(_) {
+      suspects.agree(@positions, remaining, every_ending, @tolerance)
+        and @can_set_aside(indexes.size, remaining, every_ending)
+    } else {
+      indexes.is_empty()
+    }
+
+    if is_final { fail refusal }
+    return none
+  }
+
+  if found.calibration.worst_error > @tolerance { return none }
+  set_aside = errors_at_indexes(found.calibration.weights, @readings, indexes)
+  if set_aside.any(wrong => wrong.error.raw.abs() <= @tolerance.raw) { return none }
+  if not @can_set_aside(indexes.size, remaining, found.used) { return none }
+  Screened { calibration: found.calibration, set_aside }
+}
+
+// Whether the remaining readings in `used` are enough to outvote `count` others.
+fn Job.can_set_aside(self, count: Size, remaining: [Reading], used: Endings) -> Bool {
+  if count == 0 { return true }
+  fitted = remaining.filter(reading => used.has(reading.code))
+  count * min_used_per_set_aside <= fitted.size and can_spare_any(@positions, fitted)
+}
+
+// Deletes the readings at these rising indexes.
+fn without(readings: [Reading], indexes: [Size]) -> List<Reading> {
+  var remaining = List<Reading>(), start = 0
+  remaining.reserve(readings.size)
+  for index in indexes {
+    remaining.extend(readings[start..index])
+    start = index + 1
+  }
+
+  remaining.extend(readings[start..])
+  remaining
+}
+
+fn errors_at_indexes(learned: Weights, readings: [Reading], indexes: [Size]) -> List<WrongReading> {
+  tables = Decoder.new(learned)
+  indexes.map(index => {
+    sum = tables.exact(readings[index].code) catch _ { panic("every code was checked first") }
+    WrongReading { index, error: Fixed { raw: readings[index].reference.raw - sum.raw } }
+  })
+}
