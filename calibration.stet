@@ -91,15 +91,7 @@ pub fn Calibration.from_sweep(
     == (are_valid(readings, positions)
       and not can_distinguish(endings.short_runs(positions).select(readings), positions))
 
-  short_runs = endings.short_runs(positions)
-  var found = fit(positions, readings, max_noise_gain, short_runs, :shared_by_code)
-
-  // If a gap has scattered just one run, the other readings may be able to measure it.
-  if found.scattered is [run] {
-    settled = short_runs.without(run, found.calibration.weights)
-    found = fit(positions, readings, max_noise_gain, settled, :shared_by_code) catch _ { found }
-  }
-
+  found = fit_sweep(positions, readings, max_noise_gain)
   if hidden_gap(found) is some(position) { fail :unmeasured_gap(position) }
   found.calibration
 }
@@ -158,6 +150,20 @@ spec fn gives_exact_weights(learned: Weights, readings: [Reading]) -> Bool {
 }
 
 type Fit { calibration: Calibration, used: Endings, scattered: List<Run> }
+
+// Returns a sweep's final fit, which may yet hide a gap.
+fn fit_sweep(positions: PositionCount, readings: [Reading], max_noise_gain: NoiseGain) -> Fit
+    fails Refusal {
+  first = fit(positions, readings, max_noise_gain, endings.short_runs(positions), :shared_by_code)
+  settled = first.endings_to_retry() else return first
+  fit(positions, readings, max_noise_gain, settled, :shared_by_code) catch _ { first }
+}
+
+// If a gap has scattered just one run, the other readings may be able to measure it.
+fn Fit.endings_to_retry(self) -> Endings? {
+  [run] = @scattered else return none
+  @used.without(run, @calibration.weights)
+}
 
 // Looks for signs of a low gap that a sweep's weights don't show.
 fn hidden_gap(found: Fit) -> Position? {

@@ -28,24 +28,53 @@ pub Inconsistent is Shown {
 // tight.
 const min_used_per_set_aside = 20
 
-// Like `from_forced_codes`, but sets aside and lists the readings that are further off than
-// `tolerance`.
+// Like `from_sweep`, but sets aside and lists the readings that are further off than `tolerance`,
+// unless the sweep would leave them out anyway.
+pub fn Calibration.from_sweep_within(
+  positions: PositionCount,
+  readings: [Reading],
+  tolerance: Tolerance,
+  max_noise_gain: NoiseGain = default_max_noise_gain,
+) -> Screened fails Refusal | Inconsistent {
+  job = Job { method: :sweep, positions, readings, tolerance, max_noise_gain }
+  if job.answer_without([]) is some(answer) { return answer }
+  job.answer_without(job.suspects_in(job.first_endings())) else fail Inconsistent {}
+}
+
+// The same for `from_forced_codes`.
 pub fn Calibration.from_forced_codes_within(
   positions: PositionCount,
   readings: [Reading],
   tolerance: Tolerance,
   max_noise_gain: NoiseGain = default_max_noise_gain,
 ) -> Screened fails Refusal | Inconsistent {
-  job = Job { positions, readings, tolerance, max_noise_gain }
+  job = Job { method: :forced_codes, positions, readings, tolerance, max_noise_gain }
   if job.answer_without([]) is some(answer) { return answer }
   job.answer_without(job.suspects_in(every_ending)) else fail Inconsistent {}
 }
 
+type Method = sweep | forced_codes
+
 type Job {
+  method: Method,
   positions: PositionCount,
   readings: [Reading],
   tolerance: Tolerance,
   max_noise_gain: NoiseGain,
+}
+
+fn Job.first_endings(self) -> Endings {
+  match @method {
+    :sweep => endings.short_runs(@positions)
+    :forced_codes => every_ending
+  }
+}
+
+fn Job.final_fit(self, remaining: [Reading]) -> Fit fails Refusal {
+  match @method {
+    :sweep => fit_sweep(@positions, remaining, @max_noise_gain)
+    :forced_codes => fit(@positions, remaining, @max_noise_gain, every_ending, :independent)
+  }
 }
 
 fn Job.suspects_in(self, used: Endings) -> List<Size> {
@@ -57,10 +86,10 @@ fn Job.suspects_in(self, used: Endings) -> List<Size> {
 // refusals that come first are judged on all the readings.
 fn Job.answer_without(self, indexes: [Size]) -> Screened? fails Refusal {
   remaining = without(@readings, indexes)
-  found = fit(@positions, remaining, @max_noise_gain, every_ending, :independent) catch refusal {
+  found = @final_fit(remaining) catch refusal {
     is_final = if refusal is :uncertain(_) | :implausible(_) {
-      suspects.agree(@positions, remaining, every_ending, @tolerance)
-        and @can_set_aside(indexes.size, remaining, every_ending)
+      suspects.agree(@positions, remaining, @first_endings(), @tolerance)
+        and @can_set_aside(indexes.size, remaining, @first_endings())
     } else {
       indexes.is_empty()
     }
@@ -70,9 +99,12 @@ fn Job.answer_without(self, indexes: [Size]) -> Screened? fails Refusal {
   }
 
   if found.calibration.worst_error > @tolerance { return none }
+  if indexes.any(index => not found.used.has(@readings[index].code)) { return none }
   set_aside = errors_at_indexes(found.calibration.weights, @readings, indexes)
   if set_aside.any(wrong => wrong.error.raw.abs() <= @tolerance.raw) { return none }
   if not @can_set_aside(indexes.size, remaining, found.used) { return none }
+
+  if @method is :sweep and hidden_gap(found) is some(position) { fail :unmeasured_gap(position) }
   Screened { calibration: found.calibration, set_aside }
 }
 

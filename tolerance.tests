@@ -1,4 +1,5 @@
-import ./samples { plain_sum, units, weights_of }
+import ./samples { Lean, convert, leads_for, plain_sum, units, weights_of, whole_range }
+import ./sensor { Sensor }
 
 fn four_weights() -> Weights { weights_of([10.0, 18.0, 32.0, 58.0], offset: 100.0) }
 
@@ -104,4 +105,98 @@ test "readings that don't agree are inconsistent, whatever else is wrong with th
   expect Calibration.from_forced_codes(4, readings) fails :implausible(_)
   expect forced(readings, 1.0, limit: each(4.0, 0.1)) fails Inconsistent {}
   expect "{Inconsistent {}}".ends_with("check them or the tolerance")
+}
+
+// Sweeps 14 positions in base 1.8 from 0 to 4,999, with one weight `scale` times its label.
+fn ramp(position: Int = 0, scale: F64 = 1.0) -> List<Reading> {
+  var amounts = Weights.geometric(14, units(1.8)).list()
+  amounts[position] = units(amounts[position].to_float() * scale)
+  var device = Sensor.new(Weights.new(amounts), 0.0, units(0.0), seed: 0)
+  device.sweep(units(0.0), units(5000.0), 5000)
+}
+
+fn flipped(take readings: List<Reading>) -> List<Reading> {
+  for index in 50..5000 by 100 { readings[index].code ^= 1 << 13 }
+  readings
+}
+
+fn flips_other_than(spared: [Int]) -> List<Int> {
+  List.filled_by(50, i => 50 + 100 * i).filter(index => not spared.has(index))
+}
+
+fn swept(readings: [Reading], tolerance: F64) -> Screened {
+  Calibration.from_sweep_within(14, readings, units(tolerance))
+}
+
+fn Screened.indexes(self) -> List<Int> { @set_aside.map(wrong => Int(wrong.index)) }
+
+fn Screened.gap_at(self, position: Int) -> F64 {
+  gap = @calibration.weights.gaps().first_where(gap => gap.position == position) else return 0.0
+  gap.width.to_float()
+}
+
+test "a sweep sets aside a wrong reference, but no input that's past the end of its range" {
+  plain = Calibration.from_sweep(14, ramp())
+  expect plain.readings_used == 4286
+  expect swept(ramp(), 2.0) == Screened { calibration: plain, set_aside: [] }
+
+  found = swept(with_reference(ramp(), 1000, 4e9), 2.0)
+  expect found.indexes() == [1000] and found.calibration.readings_used == 4285
+  expect swept(ramp(), 0.1) fails Inconsistent {}
+}
+
+test "flipped bits no longer pass for a gap" {
+  expect Calibration.from_sweep(14, flipped(ramp())) fails :unmeasured_gap(3)
+
+  found = swept(flipped(ramp()), 2.0)
+  expect found.indexes()
+    == flips_other_than([850, 1150, 1950, 2450, 2750, 3550, 4250, 4750, 4850, 4950])
+  expect (found.set_aside[0].error.to_float() + 2082.4).abs() < 0.05
+  expect found.calibration.readings_used == 4246
+  expect (found.calibration.worst_error.to_float() - 0.55).abs() < 0.005
+}
+
+test "an input in a wide gap isn't called wrong" {
+  found = swept(flipped(ramp(9, 1.4)), 2.0)
+  expect found.set_aside.size == 39 and found.indexes().all(index => index % 100 == 50)
+  expect found.calibration.readings_used == 3895
+  expect (found.gap_at(9) - 30.7).abs() < 0.05
+}
+
+test "setting readings aside doesn't hide a low gap" {
+  found = swept(flipped(ramp(2, 1.7)), 2.0)
+  expect found.indexes() == flips_other_than([4750, 4850, 4950])
+  expect found.calibration.readings_used == 4639
+  expect (found.gap_at(2) - 0.46).abs() < 0.01
+  expect (Calibration.from_sweep(14, ramp(2, 1.7)).weights.margins()[2].to_float() + 0.46).abs()
+    < 0.01
+}
+
+// Sweeps a converter that keeps whatever fits, in base 1.95 with a gap at one position.
+fn lopsided_sweep(position: Int, width: F64, count: Int, lean: Lean = :bottom) -> List<Reading> {
+  var amounts = List.filled_by(10, i => 1.95.powi(i))
+  amounts[position] = amounts[..position].sum() + 1.0 + width
+  actual = weights_of(amounts)
+  leads = leads_for(actual, lean)
+  whole_range(actual, count)
+    .map(reference => Reading { code: convert(actual, leads, reference), reference })
+}
+
+test "a gap that a sweep can't measure is still refused once the wrong readings are gone" {
+  var readings = lopsided_sweep(1, 1.7, 1500)
+  for index in 0..each(0, 20) { readings[70 * index].reference = units(1e6) }
+  expect Calibration.from_sweep_within(10, readings, units(4.0)) fails :unmeasured_gap(1)
+}
+
+test "a sweep counts only the readings in its final fit as witnesses" {
+  // Of these 28 readings, one is wrong and seven end in three equal decisions.
+  readings = with_reference(cycle(16, 28), 5, -858.0)
+  expect Calibration.from_sweep_within(4, readings, units(1.0))
+    == true_weights_but_for(5, -1000.0, readings_used: 20)
+  expect Calibration.from_sweep_within(4, readings[..27], units(1.0)) fails Inconsistent {}
+
+  // Code 8 is left out, so only one reading that's fitted keeps position 3.
+  lone = with_reference(cycle(8, 64), 5, -858.0) + code_8_at([158.0, 158.0]) + cycle(16, 10)[9..]
+  expect Calibration.from_sweep_within(4, lone, units(1.0)) fails Inconsistent {}
+  expect Calibration.from_sweep_within(4, lone + cycle(16, 10)[9..], units(1.0)).indexes() == [5]
 }
