@@ -37,8 +37,15 @@ pub fn Calibration.from_sweep_within(
   max_noise_gain: NoiseGain = default_max_noise_gain,
 ) -> Screened fails Refusal | Inconsistent {
   job = Job { method: :sweep, positions, readings, tolerance, max_noise_gain }
-  if job.answer_without([]) is some(answer) { return answer }
-  job.answer_without(job.suspects_in(job.first_endings())) else fail Inconsistent {}
+  plain = job.answer_without([]) catch :unmeasured_gap(position) {
+    // A wrong reading that only the second fit uses may be all that kept it from measuring the gap.
+    return job.answer_by_second_fit([]) else fail :unmeasured_gap(position)
+  }
+
+  if plain is some(answer) { return answer }
+  indexes = job.suspects_in(job.first_endings())
+  if job.answer_by_second_fit(indexes) is some(answer) { return answer }
+  job.answer_without(indexes) else fail Inconsistent {}
 }
 
 // The same for `from_forced_codes`.
@@ -83,8 +90,10 @@ fn Job.suspects_in(self, used: Endings) -> List<Size> {
 
 // Calibrates without the readings at these rising indexes. It returns none if that isn't an answer,
 // and fails if it would be one but for the refusal. Call it first with no indexes, since the
-// refusals that come first are judged on all the readings.
-fn Job.answer_without(self, indexes: [Size]) -> Screened? fails Refusal {
+// refusals that come first are judged on all the readings. Each index has to be of a reading that
+// the final fit would use, or that the first would and that ends in `scattered`.
+fn Job.answer_without(self, indexes: [Size], scattered: Endings = Endings { bits: 0 }) -> Screened?
+    fails Refusal {
   remaining = without(@readings, indexes)
   found = @final_fit(remaining) catch refusal {
     is_final = if refusal is :uncertain(_) | :implausible(_) {
@@ -99,13 +108,71 @@ fn Job.answer_without(self, indexes: [Size]) -> Screened? fails Refusal {
   }
 
   if found.calibration.worst_error > @tolerance { return none }
-  if indexes.any(index => not found.used.has(@readings[index].code)) { return none }
+  allowed = Endings { bits: found.used.bits | (scattered.bits & @first_endings().bits) }
+  if indexes.any(index => not allowed.has(@readings[index].code)) { return none }
   set_aside = errors_at_indexes(found.calibration.weights, @readings, indexes)
   if set_aside.any(wrong => wrong.error.raw.abs() <= @tolerance.raw) { return none }
   if not @can_set_aside(indexes.size, remaining, found.used) { return none }
 
   if @method is :sweep and hidden_gap(found) is some(position) { fail :unmeasured_gap(position) }
   Screened { calibration: found.calibration, set_aside }
+}
+
+// Looks for an answer in which a low gap makes the sweep fit again, without a scattered run.
+// `first_suspects` are the readings that disagree with its first fit.
+fn Job.answer_by_second_fit(self, first_suspects: [Size]) -> Screened? fails Refusal {
+  remaining = without(@readings, first_suspects)
+  first = fit(@positions, remaining, @max_noise_gain, @first_endings(), :shared_by_code) catch _ {
+    return none
+  }
+
+  used = try first.endings_to_retry()
+  run = first.scattered[0]
+
+  wrong = @suspects_in(used)
+  left_out = first_suspects.filter(index => not used.has(@readings[index].code))
+  learned = try @second_weights_without(wrong + left_out, used)
+
+  // An input in the gap can be off by the gap's width, and that doesn't make it wrong.
+  reach = i128(@tolerance.raw) + max(-learned.margins()[run.position].raw, 0)
+  far_off = errors_at_indexes(learned, @readings, left_out)
+    .filter(reading => reading.error.raw.abs() > reach)
+    .sorted_by(reading => reading.error.raw.abs())
+    .map(reading => reading.index)
+
+  spoilers = @spoilers_among(far_off, wrong, used)
+  @answer_without((wrong + spoilers).sorted(), Endings { bits: run.endings })
+}
+
+// Returns none unless the sweep's final fit, without these readings, is to the endings in `used`.
+fn Job.second_weights_without(self, indexes: [Size], used: Endings) -> Weights? {
+  found = @final_fit(without(@readings, indexes.sorted())) catch _ { return none }
+  if found.used == used { found.calibration.weights } else { none }
+}
+
+// Each try at putting readings back is a pass over the whole sweep, so a huge one gets only a few.
+const max_readings_rechecked = 50_000_000
+
+// A wrong reading in the scattered run is left out anyway, unless it spoils the first fit so much
+// that the run no longer stands out. This puts them back, nearest first, and returns those that
+// can't go back.
+fn Job.spoilers_among(self, take spoilers: List<Size>, wrong: [Size], used: Endings) -> List<Size> {
+  var batch = spoilers.size, failures_in_a_row = 0
+  for _ in 0..max_readings_rechecked.ceil_div(@readings.size) {
+    if failures_in_a_row == spoilers.size { break }
+    batch = min(batch, spoilers.size)
+    if @second_weights_without(wrong + spoilers[batch..], used) is not none {
+      spoilers.remove_range(0, batch)
+      failures_in_a_row = 0
+    } else if batch > 1 {
+      batch /= 2
+    } else {
+      spoilers.rotate_left(1)
+      failures_in_a_row += 1
+    }
+  }
+
+  spoilers
 }
 
 // Whether the remaining readings in `used` are enough to outvote `count` others.

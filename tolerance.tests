@@ -1,3 +1,4 @@
+import random
 import ./samples { Lean, convert, leads_for, plain_sum, units, weights_of, whole_range }
 import ./sensor { Sensor }
 
@@ -199,4 +200,58 @@ test "a sweep counts only the readings in its final fit as witnesses" {
   lone = with_reference(cycle(8, 64), 5, -858.0) + code_8_at([158.0, 158.0]) + cycle(16, 10)[9..]
   expect Calibration.from_sweep_within(4, lone, units(1.0)) fails Inconsistent {}
   expect Calibration.from_sweep_within(4, lone + cycle(16, 10)[9..], units(1.0)).indexes() == [5]
+}
+
+fn deleting(readings: [Reading], indexes: [Int]) -> List<Reading> {
+  var remaining = copy readings
+  for index in indexes.sorted().reversed() { remaining.remove(index) }
+  remaining
+}
+
+fn first_ending_in(readings: [Reading], mask: u64, ending: u64) -> Int {
+  readings.find_where(reading => reading.code & mask == ending) else panic("the sweep has one")
+}
+
+test "a second fit sets aside the wrong readings that it uses, and none that are in the gap" {
+  clean = lopsided_sweep(2, each(1.7, 3.0), 1500)
+
+  // Both fits use the first ending, and only the second fit uses the other.
+  index = first_ending_in(clean, 15, each(u64(0b1001), 0b1000))
+  readings = with_reference(clean, index, each(-50.0, 4e9))
+  found = Calibration.from_sweep_within(10, readings, units(each(1.0, 2.0, 10.0)))
+  expect found.indexes() == [index]
+  expect found.calibration == Calibration.from_sweep(10, deleting(readings, [index]))
+  expect found.gap_at(2) > 1.5
+}
+
+test "a wrong reading in a scattered run is set aside only if it would spoil the first fit" {
+  clean = lopsided_sweep(2, 1.7, 1500)
+  other = first_ending_in(clean, 7, 0b001)
+  in_run = first_ending_in(clean, 7, 0b011)
+  readings = with_reference(clean, other, 500.0)
+  expect Calibration.from_sweep_within(10, with_reference(readings, in_run, 20.0), units(2.0))
+      .indexes()
+    == [other]
+  expect Calibration.from_sweep_within(10, with_reference(readings, in_run, 1e6), units(2.0))
+      .indexes()
+    == [other, in_run]
+}
+
+test "no reading that's set aside would have been left out anyway" {
+  set_time_limit(120s)
+  var rng = random.new(each(1, 2, 3))
+  var readings = lopsided_sweep(2, each(1.7, 3.0), 1500, each(Lean.bottom, :top))
+  wrong = rng.sample(List.filled_by(1500, i => i), 30)
+  for index in wrong {
+    readings[index].reference.raw += units(5.0 * 1.3.powi(rng.below(30))).raw
+  }
+
+  found = Calibration.from_sweep_within(10, readings, units(2.0))
+  listed = found.indexes()
+  expect found.gap_at(2) > 1.0 and listed.all(index => wrong.has(index))
+  expect found.calibration == Calibration.from_sweep(10, deleting(readings, listed))
+  for index in listed {
+    with_it = deleting(readings, listed.filter(other => other != index))
+    expect (Calibration.from_sweep(10, with_it) catch _ { continue }) != found.calibration
+  }
 }
