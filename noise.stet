@@ -85,3 +85,12 @@ fn pulls_of(estimates: [Estimate], code: u64) -> List<F64> {
 
   pulls
 }
+
+// How far the sum for this code then moves.
+pub fn leverage_of(estimates: [Estimate], code: u64) -> F64 {
+  offset = estimates.size - 1
+  pulls = pulls_of(estimates, code)
+  var leverage = pulls[offset]
+  for position in 0..offset { leverage += pulls[position] * F64((code >> position) & 1) }
+  leverage
+}

@@ -7,7 +7,8 @@
 
 import ./endings { Endings }
 import ./fixed { Fixed }
-import ./least_squares
+import ./least_squares { Estimate }
+import ./noise { leverage_of }
 import ./readings { Reading }
 import ./totals { Totals }
 import ./weights { PositionCount, RawAmount }
@@ -19,16 +20,18 @@ const readings_per_suspect = 10
 const max_settling_rounds = 32
 
 // Returns the indexes, in rising order, of the readings in `used` that seem to be further off than
-// `tolerance`. If too many are, it returns the worst. The readings have to be valid.
+// `tolerance`. If too many are, it returns the worst. It begins by suspecting those in `start`.
+// The readings have to be valid.
 pub fn find(
   positions: PositionCount,
   readings: [Reading],
   used: Endings,
   tolerance: Fixed,
+  start: [Size] = [],
 ) -> List<Size> {
   search = Search.new(positions, readings, used, tolerance)
-  var trial = search.fit_without([]) else return []
-  var suspects = List<Size>()
+  var suspects = copy start
+  var trial = search.fit_without(suspects) else return []
   while suspects.size < search.max_suspects {
     worst = search.worst_of(trial, suspects)
     if worst.is_empty() { break }
@@ -45,6 +48,29 @@ pub fn find(
   }
 
   suspects
+}
+
+// A wrong code that's unlike the good ones can pull a fit all the way to itself, so that good
+// readings take the blame. This returns other suspects for `find` to start from, which are the
+// readings that have the most pull on their own sums.
+pub fn fresh_starts(
+  positions: PositionCount,
+  readings: [Reading],
+  used: Endings,
+) -> List<List<Size>> {
+  sums = totals_of(positions, readings, used)
+  estimates = least_squares.solve(sums.products(), sums.moments()) catch _ { return [] }
+  var ranked = List<(F64, Size)>()
+  for index, reading in readings {
+    if used.has(reading.code) { ranked.push((leverage_of(estimates, reading.code), index)) }
+  }
+
+  ranked.sort_by(((leverage, _)) => -leverage)
+
+  // The first covers 2% of wrong codes. The smaller ones spare good codes that are rare too.
+  [40, 20, 80, 160]
+    .filter(share => share <= ranked.size)
+    .map(share => ranked[..ranked.size / share].map(((_, index)) => index).sorted())
 }
 
 // Whether the readings in `used` are all within `tolerance` of their best fit, even if no sensor
@@ -77,11 +103,7 @@ fn Search.new(
   used: Endings,
   tolerance: Fixed,
 ) -> Search {
-  var sums = Totals.new(positions)
-  for reading in readings {
-    if used.has(reading.code) { sums.add(reading.code, reading.reference.raw) }
-  }
-
+  sums = totals_of(positions, readings, used)
   Search {
     positions,
     readings,
@@ -91,6 +113,15 @@ fn Search.new(
     products: sums.products(),
     moments: sums.moments(),
   }
+}
+
+fn totals_of(positions: PositionCount, readings: [Reading], used: Endings) -> Totals {
+  var sums = Totals.new(positions)
+  for reading in readings {
+    if used.has(reading.code) { sums.add(reading.code, reading.reference.raw) }
+  }
+
+  sums
 }
 
 // Returns none if the other readings can't distinguish the weights.
@@ -162,7 +193,7 @@ type Trial { tables: List<[i128; 256]>, offset: i128, variances: List<F64> }
 // Up to this many bits, an offset and 64 weights add up within an i128.
 const max_trial_bits = 120
 
-fn Trial.of(estimates: [least_squares.Estimate]) -> Trial? {
+fn Trial.of(estimates: [Estimate]) -> Trial? {
   var amounts = List<i128>()
   for estimate in estimates {
     if estimate.value.magnitude.bit_length() > max_trial_bits { return none }

@@ -43,9 +43,7 @@ pub fn Calibration.from_sweep_within(
   }
 
   if plain is some(answer) { return answer }
-  indexes = job.suspects_in(job.first_endings())
-  if job.answer_by_second_fit(indexes) is some(answer) { return answer }
-  job.answer_without(indexes) else fail Inconsistent {}
+  job.search()
 }
 
 // The same for `from_forced_codes`.
@@ -57,7 +55,7 @@ pub fn Calibration.from_forced_codes_within(
 ) -> Screened fails Refusal | Inconsistent {
   job = Job { method: :forced_codes, positions, readings, tolerance, max_noise_gain }
   if job.answer_without([]) is some(answer) { return answer }
-  job.answer_without(job.suspects_in(every_ending)) else fail Inconsistent {}
+  job.search()
 }
 
 type Method = sweep | forced_codes
@@ -84,8 +82,45 @@ fn Job.final_fit(self, remaining: [Reading]) -> Fit fails Refusal {
   }
 }
 
-fn Job.suspects_in(self, used: Endings) -> List<Size> {
-  suspects.find(@positions, @readings, used, @tolerance)
+type Outcome = answer(Screened) | refused(Refusal) | nothing
+
+// Lower is better.
+fn Outcome.cost(self) -> Int {
+  match self {
+    :answer(found) => found.set_aside.size
+    :refused(_) => Int.max_value() - 1
+    :nothing => Int.max_value()
+  }
+}
+
+// An answer that blames more than one reading in this many may have blamed the good ones.
+const readings_per_usual_fault = 50
+
+fn Job.search(self) -> Screened fails Refusal | Inconsistent {
+  usual_cost = @readings.size / readings_per_usual_fault
+  var best = @outcome_from([])
+  if best.cost() > usual_cost {
+    for start in suspects.fresh_starts(@positions, @readings, @first_endings()) {
+      outcome = @outcome_from(start)
+      if outcome.cost() < best.cost() { best = outcome }
+      if best.cost() <= usual_cost { break }
+    }
+  }
+
+  match best {
+    :answer(found) => found
+    :refused(refusal) => fail refusal
+    :nothing => fail Inconsistent {}
+  }
+}
+
+fn Job.outcome_from(self, start: [Size]) -> Outcome {
+  indexes = suspects.find(@positions, @readings, @first_endings(), @tolerance, start)
+  found = (@answer_by_second_fit(indexes) else @answer_without(indexes)) catch refusal {
+    return :refused(refusal)
+  }
+
+  if found is some(answer) { :answer(answer) } else { :nothing }
 }
 
 // Calibrates without the readings at these rising indexes. It returns none if that isn't an answer,
@@ -121,6 +156,7 @@ fn Job.answer_without(self, indexes: [Size], scattered: Endings = Endings { bits
 // Looks for an answer in which a low gap makes the sweep fit again, without a scattered run.
 // `first_suspects` are the readings that disagree with its first fit.
 fn Job.answer_by_second_fit(self, first_suspects: [Size]) -> Screened? fails Refusal {
+  if @method is not :sweep { return none }
   remaining = without(@readings, first_suspects)
   first = fit(@positions, remaining, @max_noise_gain, @first_endings(), :shared_by_code) catch _ {
     return none
@@ -129,7 +165,7 @@ fn Job.answer_by_second_fit(self, first_suspects: [Size]) -> Screened? fails Ref
   used = try first.endings_to_retry()
   run = first.scattered[0]
 
-  wrong = @suspects_in(used)
+  wrong = suspects.find(@positions, @readings, used, @tolerance)
   left_out = first_suspects.filter(index => not used.has(@readings[index].code))
   learned = try @second_weights_without(wrong + left_out, used)
 

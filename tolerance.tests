@@ -255,3 +255,20 @@ test "no reading that's set aside would have been left out anyway" {
     expect (Calibration.from_sweep(10, with_it) catch _ { continue }) != found.calibration
   }
 }
+
+test "a stuck code doesn't get the readings of the offset blamed" {
+  // Each weight is measured alone. The stuck code keeps many, so a small move of the offset fits
+  // it.
+  (positions, stuck) = each((14, u64(0x3fff)), (21, 0x1f_ffff), (21, 0b111))
+  actual = Weights.geometric(positions, units(1.8))
+  var readings = List.filled_by(150 * (positions + 1), i => {
+    code = (u64(1) << (i / 150)) >> 1
+    Reading { code, reference: plain_sum(actual, code) }
+  })
+
+  start = each(150, 1500)
+  wrong = List.filled_by(each(3, 45), i => start + i)
+  for index in wrong { readings[index].code = stuck }
+  found = Calibration.from_forced_codes_within(positions, readings, units(0.5))
+  expect found.indexes() == wrong and found.calibration.weights == actual
+}
