@@ -1,6 +1,9 @@
 import random
-import ./samples { Lean, convert, leads_for, plain_sum, units, weights_of, whole_range }
+import ./samples {
+  Lean, convert, leads_for, plain_sum, random_code, random_weights, units, weights_of, whole_range,
+}
 import ./sensor { Sensor }
+import ./weights { max_amount }
 
 fn four_weights() -> Weights { weights_of([10.0, 18.0, 32.0, 58.0], offset: 100.0) }
 
@@ -271,4 +274,147 @@ test "a stuck code doesn't get the readings of the offset blamed" {
   for index in wrong { readings[index].code = stuck }
   found = Calibration.from_forced_codes_within(positions, readings, units(0.5))
   expect found.indexes() == wrong and found.calibration.weights == actual
+}
+
+fn plain_call(method: Method, positions: Int, readings: [Reading]) -> Calibration {
+  match method {
+    :sweep => Calibration.from_sweep(positions, readings)
+    :forced_codes => Calibration.from_forced_codes(positions, readings)
+  }
+}
+
+fn tolerant_call(
+  method: Method,
+  positions: Int,
+  readings: [Reading],
+  tolerance: Fixed,
+) -> Screened {
+  match method {
+    :sweep => Calibration.from_sweep_within(positions, readings, tolerance)
+    :forced_codes => Calibration.from_forced_codes_within(positions, readings, tolerance)
+  }
+}
+
+// Checks an answer against the rules, by calling without a tolerance and adding up weights.
+fn expect_rules_kept(found: Screened, method: Method, readings: [Reading], tolerance: Fixed) {
+  learned = found.calibration.weights
+  listed = found.indexes()
+  expect listed.size.all_below(i => i == 0 or listed[i - 1] < listed[i])
+  expect found.calibration == plain_call(method, learned.positions(), deleting(readings, listed))
+  expect found.calibration.worst_error <= tolerance
+  expect 20 * listed.size <= found.calibration.readings_used
+  for wrong in found.set_aside {
+    reading = readings[wrong.index]
+    expect wrong.error.raw == reading.reference.raw - plain_sum(learned, reading.code).raw
+    expect wrong.error.raw.abs() > tolerance.raw
+    expect method is :forced_codes or 0 < reading.code & 15 < 15
+  }
+}
+
+type Fault = one_bit_flips | any_bit_flips | garbled | stuck | shifted | wild | settling
+
+fn spoil(
+  edit readings: [Reading],
+  wrong: [Int],
+  fault: Fault,
+  positions: Int,
+  edit rng: random.Rng,
+) {
+  bit = u64(1) << rng.below(positions)
+  stuck = random_code(positions, edit rng)
+  shift = rng.below(1 << (25 + rng.below(30))) * (2 * rng.below(2) - 1)
+  for nth, index in wrong {
+    edit reading = readings[index]
+    match fault {
+      :one_bit_flips => reading.code ^= bit
+      :any_bit_flips => reading.code ^= u64(1) << rng.below(positions)
+      :garbled => reading.code = random_code(positions, edit rng)
+      :stuck => reading.code = stuck
+      :shifted => reading.reference.raw += shift
+      :wild => reading.reference.raw += (1 << rng.below(56)) * (2 * rng.below(2) - 1)
+      :settling => reading.reference.raw += shift >> min(nth / 2, 63)
+    }
+  }
+}
+
+test "2% of wrong readings are found in ordinary use, scattered or in a burst" (
+  method: Method,
+  fault: Fault,
+  is_burst: Bool,
+  seed: Int,
+) {
+  set_time_limit(120s)
+  var rng = random.new(seed)
+  positions = 10 + rng.below(9)
+  var device =
+    Sensor.new(Weights.geometric(positions, units(1.7 + 0.2 * rng.float())), 0.01, units(0.2), seed)
+  top = plain_sum(device.weights, device.weights.largest_code()).to_float()
+  var readings = device.sweep(units(-0.02 * top), units(1.02 * top), 2000)
+  if method is :forced_codes {
+    for edit reading in readings {
+      reading.code = random_code(positions, edit rng)
+      reading.reference.raw =
+        plain_sum(device.weights, reading.code).raw + units(0.2 * rng.normal()).raw
+    }
+  }
+
+  every_index = List.filled_by(2000, i => i)
+  start = rng.below(1961)
+  wrong = if is_burst { copy every_index[start..start + 40] } else { rng.sample(every_index, 40) }
+  spoil(edit readings, wrong, fault, positions, edit rng)
+
+  found = tolerant_call(method, positions, readings, units(2.0))
+  expect_rules_kept(found, method, readings, units(2.0))
+  expect found.indexes().all(index => wrong.has(index))
+  expect positions.all_below(
+    i => (found.calibration.weights.list()[i].raw - device.weights.list()[i].raw).abs()
+      < units(1.0).raw
+  )
+  expect tolerant_call(method, positions, readings, units(2.0)) == found
+}
+
+test "small, odd sets of readings get an answer that keeps the rules, or a refusal" (
+  method: Method,
+  fault: Fault,
+  seed: Int,
+) {
+  set_time_limit(120s)
+  var rng = random.new(seed)
+  positions = 1 + rng.below(5)
+  actual = random_weights(positions, 1 + rng.below(50), edit rng)
+  noise = 1 << rng.below(20)
+  var readings = List.filled_by(1 + rng.below(90), _ => {
+    // Some positions are rarely kept, so that few readings measure them.
+    code = random_code(positions, edit rng) >> (if rng.chance(0.9) { seed & 1 } else { 0 })
+    Reading { code, reference: Fixed { raw: plain_sum(actual, code).raw + rng.below(noise) } }
+  })
+
+  spoil(
+    edit readings,
+    rng.sample(List.filled_by(readings.size, i => i), min(rng.below(4), readings.size)),
+    fault,
+    positions,
+    edit rng,
+  )
+  tolerance = Fixed {
+    raw: [0, noise / 2, noise, 4 * noise, max_amount, Int.max_value()][rng.below(6)],
+  }
+
+  found = tolerant_call(method, positions, readings, tolerance) catch _ {
+    expect (plain_call(method, positions, readings) catch _ { return }).worst_error > tolerance
+    return
+  }
+
+  expect_rules_kept(found, method, readings, tolerance)
+  if found.set_aside.is_empty() { return }
+  expect (plain_call(method, positions, readings).worst_error > tolerance) catch _ { true }
+
+  remaining = deleting(readings, found.indexes())
+  expect remaining.size.all_below(index => {
+    _ = plain_call(method, positions, deleting(remaining, [index])) catch refusal {
+      return refusal is not :indistinguishable(_)
+    }
+
+    true
+  })
 }
