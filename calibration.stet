@@ -1,6 +1,6 @@
 // Learns a sensor's weights from readings of known references.
 
-part redundancy, tolerance, proofs/calibration
+part redundancy, tolerance, proofs/calibration, proofs/redundancy
 
 import ./decoder { Decoder }
 import ./endings { Endings, Run, Scatter, every_ending }
@@ -154,6 +154,16 @@ type Fit { calibration: Calibration, used: Endings, scattered: List<Run> }
 // Returns a sweep's final fit, which may yet hide a gap.
 fn fit_sweep(positions: PositionCount, readings: [Reading], max_noise_gain: NoiseGain) -> Fit
     fails Refusal {
+  claim if succeeds {
+    not result.used.has(0b0000)
+      and not result.used.has(0b1111)
+      and result.calibration.weights.positions() == positions
+      and can_distinguish(readings, positions)
+      and can_distinguish(result.used.select(readings), positions)
+      and result.calibration.is_fitted_to(result.used.select(readings))
+      and gives_exact_weights(result.calibration.weights, readings)
+  }
+
   first = fit(positions, readings, max_noise_gain, endings.short_runs(positions), :shared_by_code)
   settled = first.endings_to_retry() else return first
   fit(positions, readings, max_noise_gain, settled, :shared_by_code) catch _ { first }
@@ -197,7 +207,8 @@ fn fit(
   errors: Errors,
 ) -> Fit fails Refusal {
   claim if succeeds {
-    result.calibration.weights.positions() == positions
+    result.used == used
+      and result.calibration.weights.positions() == positions
       and can_distinguish(readings, positions)
       and can_distinguish(used.select(readings), positions)
       and result.calibration.is_fitted_to(used.select(readings))

@@ -2,9 +2,17 @@
 
 part of calibration
 
-// Whether the readings still distinguish the weights with any one of them taken away. They have to
-// be valid.
+// Whether the readings still distinguish the weights with any one of them taken away.
+spec fn is_redundant(readings: [Reading], positions: Int) -> Bool {
+  every i in 0..readings.size {
+    can_distinguish(readings[..i] + readings[i + 1..], positions)
+  }
+}
+
+// The readings have to be valid.
 fn can_spare_any(positions: PositionCount, readings: [Reading]) -> Bool {
+  claim if result { is_redundant(readings, positions) }
+
   can_spare_any_of(readings, Totals.new(positions))
 }
 
@@ -12,21 +20,42 @@ fn can_spare_any(positions: PositionCount, readings: [Reading]) -> Bool {
 // can do without the whole group, that settles it, so a thorough set takes only a few halvings.
 fn can_spare_any_of(group: [Reading], others: Totals) -> Bool {
   decreases group.size
+  claim if result { is_spared_by(group, others.added, others.positions) }
 
-  if distinguishes(others) { return true }
+  if distinguishes(others) {
+    proof others_spare_a_group(group, others.added, others.positions)
+    return true
+  }
+
   if group.size <= 1 { return false }
   front = group[..group.size / 2]
   back = group[group.size / 2..]
+  proof halves_spare_a_group(group, group.size / 2, others.added, others.positions)
   can_spare_any_of(front, totals_with(others, back))
     and can_spare_any_of(back, totals_with(others, front))
 }
 
 fn totals_with(take sums: Totals, readings: [Reading]) -> Totals {
-  for reading in readings { sums.add(reading.code, reading.reference.raw) }
+  claim result.positions == (old sums).positions and result.added == (old sums).added + readings
+
+  for index, reading in readings {
+    invariant sums.positions == (old sums).positions
+      and sums.added == (old sums).added + readings[..index]
+
+    sums.add(reading.code, reading.reference.raw)
+  }
+
   sums
 }
 
 fn distinguishes(sums: Totals) -> Bool {
-  _ = least_squares.solve(sums.products(), sums.moments()) catch _ { return false }
+  claim if result { can_distinguish(sums.added, sums.positions) }
+
+  products = sums.products()
+  moments = sums.moments()
+  spec system = Equations { readings: sums.added, positions: sums.positions, products, moments }
+  proof products_are_symmetric(system.readings, sums.positions)
+  _estimates = least_squares.solve(products, moments) catch _ { return false }
+  proof one_solution_distinguishes(system, _estimates)
   true
 }
