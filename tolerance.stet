@@ -36,6 +36,32 @@ pub fn Calibration.from_sweep_within(
   tolerance: Tolerance,
   max_noise_gain: NoiseGain = default_max_noise_gain,
 ) -> Screened fails Refusal | Inconsistent {
+  claim if succeeds { result.lists_wrong_readings(readings, tolerance) }
+  claim if succeeds {
+    Method.sweep.calibrate(positions, result.remaining_of(readings), max_noise_gain) returns same
+      and same == result.calibration
+  }
+
+  claim if succeeds {
+    any used: Endings {
+      result.rests_on(used.select(result.remaining_of(readings)), tolerance)
+    }
+  }
+
+  claim if succeeds {
+    every wrong in result.set_aside { 0b0000 < readings[wrong.index].code & 15 < 0b1111 }
+  }
+
+  claim if Calibration.from_sweep(positions, readings, max_noise_gain) returns usual
+      and usual.worst_error <= tolerance {
+    succeeds and result.calibration == usual and result.set_aside.is_empty()
+  }
+
+  claim (fails :stray_bits(_) | :reference_too_large(_)) == not are_valid(readings, positions)
+  claim (fails :indistinguishable(_))
+    == (are_valid(readings, positions)
+      and not can_distinguish(endings.short_runs(positions).select(readings), positions))
+
   job = Job { method: :sweep, positions, readings, tolerance, max_noise_gain }
   plain = job.answer_without([]) catch :unmeasured_gap(position) {
     // A wrong reading that only the second fit uses may be all that kept it from measuring the gap.
@@ -53,12 +79,78 @@ pub fn Calibration.from_forced_codes_within(
   tolerance: Tolerance,
   max_noise_gain: NoiseGain = default_max_noise_gain,
 ) -> Screened fails Refusal | Inconsistent {
+  claim if succeeds { result.lists_wrong_readings(readings, tolerance) }
+  claim if succeeds {
+    Method.forced_codes.calibrate(
+      positions,
+      result.remaining_of(readings),
+      max_noise_gain,
+    ) returns same and same == result.calibration
+  }
+
+  claim if succeeds { result.rests_on(result.remaining_of(readings), tolerance) }
+  claim if Calibration.from_forced_codes(positions, readings, max_noise_gain) returns usual
+      and usual.worst_error <= tolerance {
+    succeeds and result.calibration == usual and result.set_aside.is_empty()
+  }
+
+  claim (fails :stray_bits(_) | :reference_too_large(_)) == not are_valid(readings, positions)
+  claim (fails :indistinguishable(_))
+    == (are_valid(readings, positions) and not can_distinguish(readings, positions))
+
+  proof every_ending_selects_all(readings)
   job = Job { method: :forced_codes, positions, readings, tolerance, max_noise_gain }
   if job.answer_without([]) is some(answer) { return answer }
   job.search()
 }
 
+// Whether the readings are listed in order, each with its error, which is over the tolerance.
+spec fn Screened.lists_wrong_readings(self, readings: [Reading], tolerance: Fixed) -> Bool {
+  (every i in 1..@set_aside.size { @set_aside[i - 1].index < @set_aside[i].index })
+    and every wrong in @set_aside {
+      readings.get(wrong.index) is some(reading)
+        and wrong.error.raw == reading.reference.raw - @calibration.weights.value_of(reading.code)
+        and max(wrong.error.raw, -wrong.error.raw) > tolerance.raw
+    }
+}
+
+spec fn Screened.remaining_of(self, readings: [Reading]) -> List<Reading> {
+  claim result.size <= readings.size
+
+  not_listed(readings, @set_aside.map(wrong => wrong.index))
+}
+
+spec fn not_listed(readings: [Reading], indexes: [Size]) -> List<Reading> {
+  claim result.size <= readings.size
+
+  last = readings.last() else return []
+  earlier = not_listed(readings[..readings.size - 1], indexes)
+  if indexes.any(index => index == readings.size - 1) { earlier } else { earlier + [last] }
+}
+
+// Whether the weights are fitted to these readings, which agree and can outvote those set aside.
+spec fn Screened.rests_on(self, used: [Reading], tolerance: Fixed) -> Bool {
+  @calibration.is_fitted_to(used)
+    and can_distinguish(used, @calibration.weights.positions())
+    and (every reading in used { distance(@calibration.weights, reading) <= tolerance.raw })
+    and 20 * @set_aside.size <= used.size
+    and (@set_aside.is_empty() or is_redundant(used, @calibration.weights.positions()))
+}
+
 type Method = sweep | forced_codes
+
+// The call without a tolerance, for claims to compare with.
+fn Method.calibrate(
+  self,
+  positions: PositionCount,
+  readings: [Reading],
+  max_noise_gain: NoiseGain,
+) -> Calibration fails Refusal {
+  match self {
+    :sweep => Calibration.from_sweep(positions, readings, max_noise_gain)
+    :forced_codes => Calibration.from_forced_codes(positions, readings, max_noise_gain)
+  }
+}
 
 type Job {
   method: Method,
@@ -97,10 +189,24 @@ fn Outcome.cost(self) -> Int {
 const readings_per_usual_fault = 50
 
 fn Job.search(self) -> Screened fails Refusal | Inconsistent {
+  claim if succeeds { @is_answer(result) }
+  claim if succeeds {
+    @method.calibrate(@positions, result.remaining_of(@readings), @max_noise_gain) returns same
+      and same == result.calibration
+  }
+
+  claim if fails Refusal(refusal) { @may_give(refusal) }
+
   usual_cost = @readings.size / readings_per_usual_fault
   var best = @outcome_from([])
   if best.cost() > usual_cost {
     for start in suspects.fresh_starts(@positions, @readings, @first_endings()) {
+      invariant @may_end_in(best)
+      invariant if best is :answer(found) {
+        @method.calibrate(@positions, found.remaining_of(@readings), @max_noise_gain) returns same
+          and same == found.calibration
+      }
+
       outcome = @outcome_from(start)
       if outcome.cost() < best.cost() { best = outcome }
       if best.cost() <= usual_cost { break }
@@ -115,6 +221,12 @@ fn Job.search(self) -> Screened fails Refusal | Inconsistent {
 }
 
 fn Job.outcome_from(self, start: [Size]) -> Outcome {
+  claim @may_end_in(result)
+  claim if result is :answer(found) {
+    @method.calibrate(@positions, found.remaining_of(@readings), @max_noise_gain) returns same
+      and same == found.calibration
+  }
+
   indexes = suspects.find(@positions, @readings, @first_endings(), @tolerance, start)
   found = (@answer_by_second_fit(indexes) else @answer_without(indexes)) catch refusal {
     return :refused(refusal)
@@ -129,7 +241,34 @@ fn Job.outcome_from(self, start: [Size]) -> Outcome {
 // the final fit would use, or that the first would and that ends in `scattered`.
 fn Job.answer_without(self, indexes: [Size], scattered: Endings = Endings { bits: 0 }) -> Screened?
     fails Refusal {
+  claim if succeeds and result is some(answer) {
+    @is_answer(answer)
+      and @method.calibrate(
+        @positions,
+        answer.remaining_of(@readings),
+        @max_noise_gain,
+      ) returns same
+      and same == answer.calibration
+  }
+
+  claim if fails Refusal(refusal) { @may_give(refusal) }
+  claim if indexes.is_empty() {
+    (fails :stray_bits(_) | :reference_too_large(_)) == not are_valid(@readings, @positions)
+      and (fails :indistinguishable(_)) == @is_indistinguishable()
+  }
+
+  claim if indexes.is_empty()
+      and @method.calibrate(@positions, @readings, @max_noise_gain) returns usual
+      and usual.worst_error <= @tolerance {
+    succeeds
+      and result is some(answer)
+      and answer.calibration == usual
+      and answer.set_aside.is_empty()
+  }
+
   remaining = without(@readings, indexes)
+  proof none_listed(@readings, indexes)
+  proof every_ending_selects_all(remaining)
   found = @final_fit(remaining) catch refusal {
     is_final = if refusal is :uncertain(_) | :implausible(_) {
       suspects.agree(@positions, remaining, @first_endings(), @tolerance)
@@ -156,6 +295,18 @@ fn Job.answer_without(self, indexes: [Size], scattered: Endings = Endings { bits
 // Looks for an answer in which a low gap makes the sweep fit again, without a scattered run.
 // `first_suspects` are the readings that disagree with its first fit.
 fn Job.answer_by_second_fit(self, first_suspects: [Size]) -> Screened? fails Refusal {
+  claim if succeeds and result is some(answer) {
+    @is_answer(answer)
+      and @method.calibrate(
+        @positions,
+        answer.remaining_of(@readings),
+        @max_noise_gain,
+      ) returns same
+      and same == answer.calibration
+  }
+
+  claim if fails Refusal(refusal) { @may_give(refusal) }
+
   if @method is not :sweep { return none }
   remaining = without(@readings, first_suspects)
   first = fit(@positions, remaining, @max_noise_gain, @first_endings(), :shared_by_code) catch _ {
@@ -213,25 +364,43 @@ fn Job.spoilers_among(self, take spoilers: List<Size>, wrong: [Size], used: Endi
 
 // Whether the remaining readings in `used` are enough to outvote `count` others.
 fn Job.can_set_aside(self, count: Size, remaining: [Reading], used: Endings) -> Bool {
+  claim if result and count > 0 {
+    20 * count <= used.select(remaining).size and is_redundant(used.select(remaining), @positions)
+  }
+
   if count == 0 { return true }
   fitted = remaining.filter(reading => used.has(reading.code))
   count * min_used_per_set_aside <= fitted.size and can_spare_any(@positions, fitted)
 }
 
-// Deletes the readings at these rising indexes.
 fn without(readings: [Reading], indexes: [Size]) -> List<Reading> {
-  var remaining = List<Reading>(), start = 0
+  require every i in 1..indexes.size { indexes[i - 1] < indexes[i] }
+  claim result == not_listed(readings, indexes)
+
+  var remaining = List<Reading>(), passed = 0
   remaining.reserve(readings.size)
-  for index in indexes {
-    remaining.extend(readings[start..index])
-    start = index + 1
+  for index, reading in readings {
+    invariant remaining == not_listed(readings[..index], indexes)
+    invariant 0 <= passed <= indexes.size
+      and every i, listed in indexes { (i < passed) == (listed < index) }
+
+    if passed < indexes.size and indexes[passed] == index {
+      passed += 1
+    } else {
+      remaining.push(reading)
+    }
   }
 
-  remaining.extend(readings[start..])
   remaining
 }
 
 fn errors_at_indexes(learned: Weights, readings: [Reading], indexes: [Size]) -> List<WrongReading> {
+  claim result.size == indexes.size and every i, wrong in result {
+    wrong.index == indexes[i]
+      and readings.get(wrong.index) is some(reading)
+      and wrong.error.raw == reading.reference.raw - learned.value_of(reading.code)
+  }
+
   tables = Decoder.new(learned)
   indexes.map(index => {
     sum = tables.exact(readings[index].code) catch _ { panic("every code was checked first") }
