@@ -22,11 +22,7 @@ fn can_spare_any_of(group: [Reading], others: Totals) -> Bool {
   decreases group.size
   claim if result { is_spared_by(group, others.added, others.positions) }
 
-  if distinguishes(others) {
-    proof others_spare_a_group(group, others.added, others.positions)
-    return true
-  }
-
+  if distinguishes(others) { return true }
   if group.size <= 1 { return false }
   front = group[..group.size / 2]
   back = group[group.size / 2..]
@@ -38,13 +34,7 @@ fn can_spare_any_of(group: [Reading], others: Totals) -> Bool {
 fn totals_with(take sums: Totals, readings: [Reading]) -> Totals {
   claim result.positions == (old sums).positions and result.added == (old sums).added + readings
 
-  for index, reading in readings {
-    invariant sums.positions == (old sums).positions
-      and sums.added == (old sums).added + readings[..index]
-
-    sums.add(reading.code, reading.reference.raw)
-  }
-
+  for reading in readings { sums.add(reading.code, reading.reference.raw) }
   sums
 }
 

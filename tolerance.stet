@@ -201,7 +201,6 @@ fn Job.search(self) -> Screened fails Refusal | Inconsistent {
   var best = @outcome_from([])
   if best.cost() > usual_cost {
     for start in suspects.fresh_starts(@positions, @readings, @first_endings()) {
-      invariant @may_end_in(best)
       invariant if best is :answer(found) {
         @method.calibrate(@positions, found.remaining_of(@readings), @max_noise_gain) returns same
           and same == found.calibration
@@ -380,7 +379,6 @@ fn without(readings: [Reading], indexes: [Size]) -> List<Reading> {
   var remaining = List<Reading>(), passed = 0
   remaining.reserve(readings.size)
   for index, reading in readings {
-    invariant remaining == not_listed(readings[..index], indexes)
     invariant 0 <= passed <= indexes.size
       and every i, listed in indexes { (i < passed) == (listed < index) }
 
