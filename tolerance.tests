@@ -259,6 +259,25 @@ test "no reading that's set aside would have been left out anyway" {
   }
 }
 
+test "an input in a low gap isn't called wrong, even where the sweep would fit it" {
+  // In so low a base, earlier decisions avoid the gap everywhere but at one end of the range.
+  var amounts = List.filled_by(13, i => 1.5.powi(i))
+  position = each(1, 2)
+  amounts[position] = amounts[..position].sum() + 4.0
+  actual = weights_of(amounts)
+  leads = leads_for(actual, each(Lean.bottom, :top))
+  readings = whole_range(actual, 4500)
+    .map(reference => Reading { code: convert(actual, leads, reference), reference })
+  expect Calibration.from_sweep_within(13, readings, units(2.0)) fails Inconsistent {}
+
+  found = Calibration.from_sweep_within(
+    13,
+    with_reference(readings, first_ending_in(readings[2000..], 3, 2) + 2000, 1e6),
+    units(5.0),
+  )
+  expect found.set_aside.size == 1 and found.gap_at(position) > 1.0
+}
+
 test "a stuck code doesn't get the readings of the offset blamed" {
   // Each weight is measured alone. The stuck code keeps many, so a small move of the offset fits
   // it.
