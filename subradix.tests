@@ -258,3 +258,24 @@ test "a sweep can't see that weight 0 is oversized, and forced codes can" {
     readings.map(reading => Reading { ..reading, reference: plain_sum(actual, reading.code) })
   expect Calibration.from_forced_codes(actual.positions(), levels).weights.gaps() == actual.gaps()
 }
+
+// This stops building if either type grows, as a user's program would.
+test "a program may name every refusal, and every field of a calibration" {
+  var device = Sensor.new(Weights.geometric(8, units(1.8)), 0.0, units(0.0), seed: 1)
+  readings = device.sweep(units(0.0), units(each(60.0, 136.0)), 500)
+  found = Calibration.from_sweep(8, readings) catch refusal {
+    expect match refusal {
+      :indistinguishable(positions) => positions == [7]
+      :stray_bits(_)
+        | :reference_too_large(_)
+        | :uncertain(_)
+        | :implausible(_)
+        | :unmeasured_gap(_) => false
+    }
+
+    return
+  }
+
+  Calibration { weights, readings_used, worst_error } = found
+  expect weights.positions() == 8 and readings_used > 400 and worst_error < units(1.0)
+}
