@@ -1,5 +1,9 @@
 # Notes
 
+## Open questions about the spec
+- **Is a tolerance a call of its own, or an argument?** The ticket asks for an optional tolerance, and that existing programs still build. An argument would need a new field in `Calibration` and a new case in `Refusal`, and Stet then stops building any program that names them all. So a tolerance goes to `from_sweep_within` and `from_forced_codes_within`, which have their own result and failure. If that break is acceptable, they could be folded into the old calls.
+- **Would a sweep "leave out anyway" a wrong reading that only its first fit uses?** When a low gap scatters one ending, the second fit leaves that ending out. But a wrong reading there can spoil the first fit, and then it isn't left out. So it's set aside just when putting it back would change the answer. Never listing it would refuse such sweeps for one flipped bit. Above about 50,000 readings they can't all be tried, so some may be listed that could have stayed. They're still further off than the tolerance plus the gap.
+
 ## Rules that must always hold
 1. A decoded value is the exact sum of the calibrated weights, rounded once.
 2. I never get weights that my readings couldn't tell apart. With a tolerance, that's the remaining readings.
@@ -32,4 +36,6 @@ With a tolerance, which is zero or more:
 - If any is set aside, the final fit's readings still distinguish the weights with any one of them taken away.
 - Stray bits, references out of range and indistinguishable weights are judged first, on all the readings.
 - If the remaining readings agree, but are refused as uncertain, implausible or having an unmeasured gap, that's the refusal. Otherwise, when no answer is found, the readings are refused as inconsistent.
+- The remaining readings get their own refusal only if they keep both limits above: one set aside for twenty, and any one taken away.
+- A sweep is refused as inconsistent if it would have to set aside an input that may be in a gap of over a step, at an end of the range.
 - The same input always gives the same answer. One is found for thousands of readings with up to 2% wrong, scattered or in one burst, if the tolerance is well above their noise and step.

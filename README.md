@@ -16,10 +16,13 @@ fn main() {
   var sensor = Sensor.new(labels, mismatch: 0.02, noise: Fixed.whole(0), seed: 1)
 
   // With real hardware, make a Reading { code, reference } for each known input.
-  readings = sensor.sweep(Fixed.whole(0), Fixed.whole(48_000), 5000)
-  found = Calibration.from_sweep(18, readings)
-  if found.worst_error > Fixed.whole(2) { panic("a reference is wrong, or the sensor is noisy") }
-  learned = found.weights
+  var readings = sensor.sweep(Fixed.whole(0), Fixed.whole(48_000), 5000)
+  readings[1000].reference = Fixed.whole(0)  // One that hadn't settled.
+
+  // A step is about 1 here, so no good reading is off by 2. See "Wrong readings".
+  found = Calibration.from_sweep_within(18, readings, tolerance: Fixed.whole(2))
+  for wrong in found.set_aside { Console.print("reading {wrong.index} is off by {wrong.error}") }
+  learned = found.calibration.weights
 
   // Even a healthy sensor may show a narrow gap at position 1 or 2. See "Calibrating".
   for gap in learned.gaps() { Console.print("gap at position {gap.position}, {gap.width} wide") }
@@ -35,6 +38,7 @@ demo/main.stet calibrates a healthy joystick and a faulty one. Build and run it 
 |-|-|
 | `Calibration.from_sweep(positions, readings)` | Learns the weights from a sensor's measurements of known inputs |
 | `Calibration.from_forced_codes(positions, readings)` | Learns them from codes that you set, and the levels that you then measured |
+| `Calibration.from_sweep_within(positions, readings, tolerance)`, `from_forced_codes_within` | The same with a tolerance, which sets wrong readings aside and names them |
 | `Weights.new(list, offset)`, `list()`, `offset()` | Makes weights and reads them back. To keep a calibration, save each number's `raw` |
 | `Weights.geometric(positions, base)` | Makes the labels 1, base, base² and so on |
 | `margins()`, `gaps()`, `step()` | Reports on a set of weights |
@@ -50,9 +54,9 @@ demo/main.stet calibrates a healthy joystick and a faulty one. Build and run it 
 - **Margins.** The *step* is the smallest weight. A position's margin is the sum of the later weights and one step, less its own weight. A sensor that decides in the middle of that margin can be wrong by half of it either way. A margin below zero is a *gap*.
 
 ## Calibrating
-The fit is by least squares, solved exactly in integers and then rounded to `Fixed`. It's refused, with the positions at fault, if other weights would fit just as well, or if a weight's error would be more than `max_noise_gain` times a reading's. That's an optional third argument, and 4 by default. In a sweep, readings with the same code are taken to share one error, since the sensor rounds the same way each time. So it takes new references to meet the limit, and not repeats. The limit is on each weight alone. The offset, or a sum of many weights, can be much further off.
+The fit is by least squares, solved exactly in integers and then rounded to `Fixed`. It's refused, with the positions at fault, if other weights would fit just as well, or if a weight's error would be more than `max_noise_gain` times a reading's. That's an optional last argument, and 4 by default. In a sweep, readings with the same code are taken to share one error, since the sensor rounds the same way each time. So it takes new references to meet the limit, and not repeats. The limit is on each weight alone. The offset, or a sum of many weights, can be much further off.
 
-Sweep the whole range, with a few thousand different references. `from_sweep` leaves out those whose last three decisions agree, since the input may have been in a gap or out of range. A gap at position 1 or 2 shows up as larger errors among the codes that end in 01, 10, 011 or 100. It then tries to fit without those, and refuses with `unmeasured_gap` if the weights would still hide the gap. `readings_used` counts the readings in the final fit. It doesn't look for wrong references, so check that `worst_error` is near your sensor's noise. With only a few dozen references, it can be near zero while the weights are several steps off.
+Sweep the whole range, with a few thousand different references. `from_sweep` leaves out those whose last three decisions agree, since the input may have been in a gap or out of range. A gap at position 1 or 2 shows up as larger errors among the codes that end in 01, 10, 011 or 100. It then tries to fit without those, and refuses with `unmeasured_gap` if the weights would still hide the gap. `readings_used` counts the readings in the final fit. Without a tolerance it doesn't look for wrong references, which show only in `worst_error`. With only a few dozen references, that can be near zero while the weights are several steps off.
 
 **A sweep can't settle whether positions 0 to 3 have a gap. Forced codes can.** The sensor's own rounding limits what a sweep learns, and a sensor with a gap at position 1 can give the very same sweep as one without. After a sweep:
 - In base 1.8 the smallest weights come out about a quarter of a step low, and in lower bases up to a step off. So a gap that's narrower than a step may not be real. With 200 references or fewer, a wider one may not be either.
@@ -60,6 +64,21 @@ Sweep the whole range, with a few thousand different references. `from_sweep` le
 - Position 0's true weight isn't measured, since no decision follows it. So a sweep can miss a gap of any width that comes from that weight being too large or too small.
 - A real gap at position 1 or 2 can be reported at a quarter of its width, or less if its weight passes the one above.
 - A gap that's narrower than a step can be missed. So can a wider one, if there's a second gap, if the noise is half a step or more, or if there are only a few hundred references. Values near a missed gap can be off by its width as well as a step.
+
+## Wrong readings
+One flipped bit or unsettled reference can spoil a fit. To guard against that, give a *tolerance*, which is zero or more, to `from_sweep_within` or `from_forced_codes_within`. They return a `Screened`:
+- `set_aside` lists each wrong reading's `index`, from 0, and its `error`, lowest index first. The error is the reference less the exact sum for the code. Each is further off than the tolerance.
+- `calibration` is just what you'd get by deleting those and calibrating without a tolerance. No reading that it used is further off than the tolerance. If that's so with all the readings, nothing is set aside.
+
+Stray bits, references out of range and indistinguishable weights are judged first, on all the readings. If the remaining readings agree but would be refused, you get that `Refusal`. If no answer is found, the failure is `Inconsistent`, so check the readings or the tolerance. These are separate calls and types so that programs which match every `Refusal`, or take a `Calibration` apart, still build.
+
+**Choose a tolerance** well above the error of any good reading, and below the errors that would do harm. Start at two steps for a sweep, plus five or six times the standard deviation of your noise, or at twice the `worst_error` of a run that you trust. Below base 1.65, allow a sweep five steps. If it's too tight, good readings are listed or the whole set is refused. If it's too loose, wrong ones stay in the fit.
+
+**Its limits:**
+- **A wrong reading that nothing contradicts can't be found.** If one reading alone measures a weight, the fit follows it. If most of a weight's readings are wrong in the same way, the good ones are listed instead. So measure each weight at least three times, and mix up the order so that one burst can't cover them.
+- At most one reading is set aside for every twenty in the final fit. If any is, that fit has to distinguish the weights with any one of its readings taken away, since two that disagree can't say which is right.
+- A sweep doesn't list a reading that it leaves out anyway, whether or not it's wrong. So an input in a wide gap, or past an end of the range, isn't listed. A gap at position 1 or 2 makes good readings further off, and can get a sweep refused as inconsistent until the tolerance covers it.
+- The search always gives the same answer, but doesn't find every possible one. It's made for thousands of readings with up to 2% wrong, scattered or in a burst. In 11,000 simulated sets with harsh faults, 62 were refused though their good readings alone were fine. Most had wrong codes, and either a low base with decisions at an edge of the margins, or each weight measured alone.
 
 ## Speed
 These are from bench/main.stet, on one core of an x86-64 server.
@@ -74,18 +93,30 @@ These are from bench/main.stet, on one core of an x86-64 server.
 
 A sweep whose repeats could put it over the noise limit has its codes sorted, which takes up to about two seconds for 10 million.
 
+With a tolerance, 10 million readings with 1% wrong take 1 to 7 seconds, and about 300 MB beside the readings. If the search has to start over, as it does before it refuses them, that can be 20 seconds.
+
 ## What's proved
 **Decoding**
 - For any weights and any code, `decode` and `decode_into` give the exact sum, rounded once, and `exact` gives it unrounded. They fail just when a code has a stray bit. Given a `values` as long as `codes`, they can't panic, and `decode` and `decode_into` don't allocate.
 - When `decode_into` fails, it names the first code with a stray bit. The values before that one are decoded, and the rest are unchanged.
 
-**Calibration,** for any readings at 1 to 64 positions, by either call
+**Calibration,** for any readings at 1 to 64 positions, by either call without a tolerance
 - You never get weights that the readings can't distinguish: any change to the weights or the offset would change the sum for the code of some reading that was used.
 - The weights and the offset are a least-squares fit to the readings that were used, each rounded to the nearest `Fixed`. `readings_used` and `worst_error` are right for those readings. `from_forced_codes` uses every reading. `from_sweep` chooses them by their codes' last four bits, and never uses a code that ends in 0000 or 1111.
 - If some weights give every reading exactly, and you get weights at all, you get those.
 - It's refused for a stray bit or a reference out of range just when some reading has one. Otherwise it's refused as `indistinguishable` just when the readings can't distinguish the weights. For a sweep, that's the readings of its first fit.
 
 These cover the calls that return, and it isn't proved that calibration can't panic. They rely on the solver's divisions leaving no remainder, which is checked on every call.
+
+**With a tolerance,** by either call
+- The readings that are set aside are listed in order, each with its exact error, which is over the tolerance. No reading that was used is further off than the tolerance.
+- The calibration is the one that the call without a tolerance gives for the remaining readings, so all of the above holds of those.
+- At most one is set aside for every twenty used. If any is, the readings used distinguish the weights with any one of them taken away.
+- If the call without a tolerance succeeds, with a worst error within it, you get that answer and nothing is set aside.
+- It's refused for a stray bit, a reference out of range or indistinguishable weights just when the call without a tolerance is.
+- A sweep never sets aside a code that ends in 0000 or 1111.
+
+These too cover the calls that return. The search itself isn't proved: its answer is checked against these rules on every call.
 
 **Margins and gaps**
 - `margins` gives the margins defined above. `gaps` reports every weight that the later ones can't cover, with its shortfall, and no others. Each is listed once, lowest first.
@@ -98,5 +129,7 @@ Both are about the weights that a report or a sensor is given. They carry over t
 - **The noise limit.** It's compared with gains that are measured by moving one reading at a time, or in a sweep one code's readings, at up to 14 positions, and by example at 20. Repeating a sweep doesn't help it to pass.
 - **That good readings aren't refused** as `uncertain`, `implausible` or `unmeasured_gap`, and that bad ones are. The signs of a low gap are statistical, so a healthy sensor could be refused, though that's rare.
 - **Which readings a sweep uses,** and how near its weights come to the true ones. Sweeps of simulated sensors decode to within a unit, and find an oversized weight's gap. The tests also sweep noiseless converters in bases from about 1.5 to 2, which decide at the bottom, the middle or the top of their margins. There, a lone gap of over a step at position 1, 2, 3 or 6 is reported, or the sweep is refused. From base 1.65 up, the simulated sensor's mistakes within half of the learned margins leave the exact sum right to a step.
+- **That wrong readings are found.** Simulated sweeps and forced codes get 2% of flipped bits, stuck codes and wrong references, scattered or in a burst, and no good reading is listed. A script runs 10 million readings.
+- **That a sweep doesn't set aside what it would leave out anyway,** beyond the codes that end in 0000 or 1111. Also when a tolerance gives `uncertain`, `implausible` or `unmeasured_gap`, and when `Inconsistent`.
 - **That noisy forced codes find a gap** at positions 1 to 9, and no other.
 - The limits on weights, the labels, and the conversions to and from floats.
