@@ -281,8 +281,12 @@ fn Job.answer_without(self, indexes: [Size], scattered: Endings = Endings { bits
   }
 
   if found.calibration.worst_error > @tolerance { return none }
-  allowed = Endings { bits: found.used.bits | (scattered.bits & @first_endings().bits) }
-  if indexes.any(index => not allowed.has(@readings[index].code)) { return none }
+  first = @first_endings()
+  for index in indexes {
+    code = @readings[index].code
+    if not (found.used.has(code) or scattered.has(code) and first.has(code)) { return none }
+  }
+
   set_aside = errors_at_indexes(found.calibration.weights, @readings, indexes)
   if set_aside.any(wrong => wrong.error.raw.abs() <= @tolerance.raw) { return none }
   if not @can_set_aside(indexes.size, remaining, found.used) { return none }
