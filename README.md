@@ -93,7 +93,7 @@ These are from bench/main.stet, on one core of an x86-64 server.
 
 A sweep whose repeats could put it over the noise limit has its codes sorted, which takes up to about two seconds for 10 million.
 
-With a tolerance, 10 million readings with 1% wrong take 1 to 7 seconds, and about 300 MB beside the readings. If the search has to start over, as it does before it refuses them, that can be 20 seconds.
+With a tolerance, 10 million readings with 1% wrong take 2 to 12 seconds, depending on the positions and how varied the errors are, and about 300 MB beside the readings. If the search has to start over, as it does before it refuses them, that can be 30 seconds.
 
 ## What's proved
 **Decoding**
