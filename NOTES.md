@@ -1,8 +1,7 @@
 # Notes
 
 ## Open questions about the spec
-- **Is a tolerance a call of its own, or an argument?** The ticket asks for an optional tolerance, and that existing programs still build. An argument would need a new field in `Calibration` and a new case in `Refusal`, and Stet then stops building any program that names them all. So a tolerance goes to `from_sweep_within` and `from_forced_codes_within`, which have their own result and failure. If that break is acceptable, they could be folded into the old calls.
-- **Would a sweep "leave out anyway" a wrong reading that only its first fit uses?** When a low gap scatters one ending, the second fit leaves that ending out. But a wrong reading there can spoil the first fit, and then it isn't left out. So it's set aside just when putting it back would change the answer. Never listing it would refuse such sweeps for one flipped bit. Above about 50,000 readings they can't all be tried, so some may be listed that could have stayed. They're still further off than the tolerance plus the gap.
+- **Is a burst's average taken of the decoded values, or of the exact sums?** The ticket says to decode each code, add up the values and divide, so it's of the decoded values, which are already whole. That gives just what averaging by hand does, but it rounds twice. Averaging the exact sums would round once, and can differ by a unit when the weights or the offset have fractions: sums of 0 and 0.5 decode to 0 and 1, which average 1, where 0.25 would round to 0. The ticket's cases and must-holds fit both.
 
 ## Rules that must always hold
 1. A decoded value is the exact sum of the calibrated weights, rounded once.
@@ -12,6 +11,8 @@
 5. If no gap is reported and each mistake stays within half of its position's margin, my measurement is right to one step. This is about a sensor's true weights, which exact readings give. README.md gives the limits of a sweep's estimate.
 6. Every reading that's set aside is further off than my tolerance, by the error listed, and no reading that was used is.
 7. The weights are just what I'd get by deleting the listed readings and calibrating again without a tolerance.
+8. The order of a burst's codes never changes their average.
+9. An average is never below the lowest value that its codes decode to, nor above the highest.
 
 ## Other rules
 - The owner has settled these:
@@ -20,8 +21,12 @@
   - The noise limit is 4 by default, and is on each weight alone.
   - A sweep takes no labels, and isn't refused merely for a low base, or for being sparse or noisy.
   - A wrong reference is the tolerance's job. Without one, it's fitted like any other.
+  - A tolerance keeps its own calls, result and failure.
+  - A wrong reading that only a sweep's first fit uses is set aside just when putting it back would change the answer. In a very large sweep, some may be listed that could have stayed.
 - A weight has to be above zero. Weights needn't rise from one position to the next, since real ones that are close may swap.
 - `decode_into` stops at the first code with a stray bit. The values before it are written, and the rest are left alone.
+- A burst's average is the mean of its decoded values, rounded to the nearest unit, and a tie goes up on both sides of zero. It takes any number of codes from one up, with any weights, allocates nothing, and costs about a decoding for each code.
+- A burst with a stray bit is refused, and the refusal names the first such code. An empty burst gets a different refusal, which says that there are no codes.
 - A reading with a stray bit or a reference out of range refuses the whole calibration, even if it would have been left out.
 - A fit with a weight at or below zero is refused.
 - A sweep is refused if the readings that it keeps can't distinguish the weights. That happens with fewer than three positions. It can happen when a weight is so oversized that it passes the one above it, or below base 1.47 with a converter that decides at an edge of its margins.
