@@ -78,6 +78,7 @@ Stray bits, references out of range and indistinguishable weights are judged fir
 - **A wrong reading that nothing contradicts can't be found.** If one reading alone measures a weight, the fit follows it. If most of a weight's readings are wrong in the same way, the good ones are listed instead. So measure each weight at least three times, and mix up the order so that one burst can't cover them.
 - At most one reading is set aside for every twenty in the final fit. If any is, that fit has to distinguish the weights with any one of its readings taken away, since two that disagree can't say which is right.
 - A sweep doesn't list a reading that it leaves out anyway, whether or not it's wrong. So an input in a wide gap, or past an end of the range, isn't listed. A gap at position 1 or 2 makes good readings further off, and can get a sweep refused as inconsistent until the tolerance covers it.
+- When a low gap makes a sweep fit twice, a wrong reading that only the first fit uses is set aside just when putting it back would change the answer. In a very large sweep, above about 50,000 readings, they can't all be tried, so some may be listed that could have stayed. Those are still further off than the tolerance plus the gap.
 - The search always gives the same answer, but doesn't find every possible one. It's made for thousands of readings with up to 2% wrong, scattered or in a burst. In 11,000 simulated sets with harsh faults, 62 were refused though their good readings alone were fine. Most had wrong codes, and either a low base with decisions at an edge of the margins, or each weight measured alone.
 
 ## Speed
