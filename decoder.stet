@@ -18,6 +18,13 @@ pub StrayBits is Shown {
   }
 }
 
+// A burst with no codes, which has no average.
+pub data NoCodes {}
+
+pub NoCodes is Shown {
+  fn text(self) -> Text { "there are no codes to average" }
+}
+
 // The sum of up to eight weights.
 type Entry = Int where 0 <= it <= 8 * max_amount
 
@@ -121,6 +128,20 @@ pub fn Decoder.decode_into(self, codes: [u64], edit values: [Int]) fails StrayBi
     33..=48 => @decode_bytes(codes, edit values, 6)
     else => @decode_bytes(codes, edit values, 8)
   }
+}
+
+// Returns the mean of the values that the codes decode to, rounded to the nearest unit. A tie goes
+// up, on both sides of zero. A refusal for a stray bit names the first code that has one.
+pub fn Decoder.average(self, codes: [u64]) -> Int fails StrayBits | NoCodes {
+  claim never allocates
+
+  if codes.is_empty() { fail NoCodes {} }
+
+  // With the largest weights, 33 million values would overflow an Int.
+  var total: i128 = 0
+  for code in codes { total += @decode(code) }
+  count = i128(codes.size)
+  Int((2 * total + count).floor_div(2 * count))
 }
 
 spec fn Decoder.is_first_stray(self, codes: [u64], at: Int) -> Bool {

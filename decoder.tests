@@ -79,3 +79,75 @@ test "a batch stops at its first stray bit, wherever that is and at every width"
     expect values == good[..bad].map(code => plain_decode(weights, code)) + before[bad..]
   }
 }
+
+fn four_positions(offset: F64 = 100.0) -> Decoder {
+  Decoder.new(weights_of([10.0, 18.0, 32.0, 58.0], offset))
+}
+
+test "one code averages its own value, however often it's repeated" {
+  expect four_positions().average(List.filled(each(1, 7), u64(5))) == 142
+}
+
+test "an average is rounded to the nearest unit, in any order" {
+  decoder = four_positions()
+  expect decoder.decode(7) == 160 and decoder.decode(8) == 158
+  expect decoder.average([7, 8]) == 159 and decoder.average([8, 7]) == 159
+
+  (usual, odd) = each((u64(7), u64(8)), (8, 7))
+  var codes = [usual; 3]
+  codes[each(0..3)] = odd
+  expect decoder.average(codes) == 159
+}
+
+test "a tied average goes up on both sides of zero" {
+  expect four_positions().average([0, 0, 0, 1]) == 103
+  expect four_positions(offset: -100.0).average([0, 0, 0, 1]) == -97
+}
+
+test "an average is of the decoded values, and not of the exact sums" {
+  expect Decoder.new(weights_of([0.5])).average([0, 1]) == 1
+}
+
+test "a burst is refused for its first code with a stray bit" {
+  expect four_positions().average([3, 16, 32]) fails StrayBits { code: 16 }
+  expect four_positions().average([3, 32, 16]) fails StrayBits { code: 32 }
+}
+
+test "an empty burst is refused, and the message says that there are no codes" {
+  expect four_positions().average([]) fails NoCodes(refusal)
+    and "{refusal}" == "there are no codes to average"
+}
+
+test "a million codes with the largest weights average exactly" {
+  decoder = Decoder.new(Weights.new(List.filled(64, Fixed { raw: max_amount })))
+  codes = List.filled_by(1_000_000, i => if i % 2 == 0 { u64.max_value() } else { 0 })
+  expect decoder.average(codes) == 137_438_953_472
+}
+
+// Divides as one would by hand, with a remainder, and checks the burst both ways round.
+fn expect_plain_average(weights: Weights, codes: [u64]) {
+  decoder = Decoder.new(weights)
+  values = codes.map(code => plain_decode(weights, code))
+  lowest = values.min() else panic("the burst has a code")
+  excess = values.sum(value => value - lowest)
+  expected = lowest
+    + excess / codes.size
+    + if 2 * (excess % codes.size) >= codes.size { 1 } else { 0 }
+  expect decoder.average(codes) == expected and decoder.average(codes.reversed()) == expected
+}
+
+test "an average agrees with a plain one at every width" {
+  positions = each(1..=64)
+  var rng = random.new(positions)
+  weights = random_weights(positions, each(26, 56), edit rng)
+  codes = List.filled_by(50, _ => random_code(positions, edit rng))
+  for count in [1, 2, 3, 4, 9, 50] { expect_plain_average(weights, codes[..count]) }
+}
+
+test "an average agrees with a plain one on generated weights" (
+  weights: Weights,
+  first: u64,
+  rest: List<u64>,
+) {
+  expect_plain_average(weights, ([first] + rest).map(code => code & weights.largest_code()))
+}

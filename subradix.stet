@@ -17,6 +17,7 @@ pub type InvalidWeights = weights.InvalidWeights
 pub type Gap = weights.Gap
 pub type Decoder = decoder.Decoder
 pub type StrayBits = decoder.StrayBits
+pub type NoCodes = decoder.NoCodes
 pub type Sensor = sensor.Sensor
 pub type Mismatch = sensor.Mismatch
 pub type Reading = readings.Reading

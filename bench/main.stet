@@ -34,6 +34,8 @@ fn time_decoding(positions: Int) {
       decoder.decode_into(codes, edit values)
       values[0]
     })
+
+    bench.time("average", batches, codes => decoder.average(codes))
   })
 
   Console.print("Decoding {batch_size} codes of {positions} positions")
