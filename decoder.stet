@@ -133,15 +133,60 @@ pub fn Decoder.decode_into(self, codes: [u64], edit values: [Int]) fails StrayBi
 // Returns the mean of the values that the codes decode to, rounded to the nearest unit. A tie goes
 // up, on both sides of zero. A refusal for a stray bit names the first code that has one.
 pub fn Decoder.average(self, codes: [u64]) -> Int fails StrayBits | NoCodes {
+  claim (fails NoCodes(_)) == codes.is_empty()
+  claim (fails StrayBits(_)) == codes.any(code => code >= 1 << @weights.positions())
+  claim every bad, code in codes {
+    if @is_first_stray(codes, bad) { fails StrayBits(stray) and stray.code == code }
+  }
+
+  claim if succeeds {
+    -codes.size <= 2 * (codes.sum(code => @rounded(code)) - result * codes.size) < codes.size
+  }
+
   claim never allocates
 
   if codes.is_empty() { fail NoCodes {} }
 
   // With the largest weights, 33 million values would overflow an Int.
   var total: i128 = 0
-  for code in codes { total += @decode(code) }
+  for i, code in codes {
+    invariant total == codes[..i].sum(done => @rounded(done))
+    invariant -(i << 40) <= total <= i << 40
+
+    total += @decode(code)
+  }
+
   count = i128(codes.size)
   Int((2 * total + count).floor_div(2 * count))
+}
+
+pub proof fn average_ignores_order(decoder: Decoder, codes: [u64], reordered: [u64]) {
+  require is_permutation(codes, reordered)
+  claim if decoder.average(codes) returns average {
+    decoder.average(reordered) returns same and same == average
+  }
+
+  permutation_sum(codes, reordered, code => decoder.rounded(code))
+}
+
+// An average is within any limits that hold every decoded value, such as the lowest and highest.
+pub proof fn average_is_in_range(decoder: Decoder, codes: [u64], lowest: Int, highest: Int) {
+  require every code in codes {
+    decoder.decode(code) returns value and lowest <= value <= highest
+  }
+
+  claim if not codes.is_empty() {
+    decoder.average(codes) returns average and lowest <= average <= highest
+  }
+
+  sum_bounds(codes, code => decoder.rounded(code), lowest, highest)
+}
+
+// What a code decodes to, if it has no stray bit.
+spec fn Decoder.rounded(self, code: u64) -> Int {
+  claim is_rounded(@weights.value_of(code), result)
+
+  (@weights.value_of(code) + one / 2).floor_div(one)
 }
 
 spec fn Decoder.is_first_stray(self, codes: [u64], at: Int) -> Bool {
