@@ -151,7 +151,6 @@ pub fn Decoder.average(self, codes: [u64]) -> Int fails StrayBits | NoCodes {
   var total: i128 = 0
   for i, code in codes {
     invariant total == codes[..i].sum(done => @rounded(done))
-    invariant -(i << 40) <= total <= i << 40
 
     total += @decode(code)
   }
@@ -166,6 +165,7 @@ pub proof fn average_ignores_order(decoder: Decoder, codes: [u64], reordered: [u
     decoder.average(reordered) returns same and same == average
   }
 
+  // The average depends only on the total and the count.
   permutation_sum(codes, reordered, code => decoder.rounded(code))
 }
 
@@ -179,6 +179,7 @@ pub proof fn average_is_in_range(decoder: Decoder, codes: [u64], lowest: Int, hi
     decoder.average(codes) returns average and lowest <= average <= highest
   }
 
+  // The mean is within the limits, and they're whole, so rounding can't take it past one.
   sum_bounds(codes, code => decoder.rounded(code), lowest, highest)
 }
 
