@@ -27,8 +27,13 @@ fn main() {
   // Even a healthy sensor may show a narrow gap at position 1 or 2. See "Calibrating".
   for gap in learned.gaps() { Console.print("gap at position {gap.position}, {gap.width} wide") }
 
+  decoder = Decoder.new(learned)
   code = sensor.measure(Fixed.whole(30_000))
-  Console.print("{Decoder.new(learned).decode(code)}")  // 30000
+  Console.print("{decoder.decode(code)}")  // 30000
+
+  // A real stick jitters by a step or so, so measure it several times for each report.
+  burst = [29_999, 30_001, 30_000, 30_001].map(input => sensor.measure(Fixed.whole(i32(input))))
+  Console.print("{decoder.average(burst)}")  // 30000
 }
 ```
 
@@ -44,6 +49,7 @@ demo/main.stet calibrates a healthy joystick and a faulty one. Build and run it 
 | `margins()`, `gaps()`, `step()` | Reports on a set of weights |
 | `Decoder.new(weights)` | Builds 16 KB of tables. Do this once, and keep the decoder |
 | `decode(code)`, `decode_into(codes, edit values)` | Returns or writes corrected values, in whole units |
+| `average(codes)` | Returns the average of a burst's decoded values, in whole units. It fails with `StrayBits` for the first code that has one, or with `NoCodes` if the burst is empty |
 | `exact(code)` | Returns the value before rounding |
 | `Sensor.new`, `measure`, `sweep`, `measure_with_errors` | Simulates a sensor, with random noise or with mistakes that you choose |
 
@@ -51,6 +57,7 @@ demo/main.stet calibrates a healthy joystick and a faulty one. Build and run it 
 - **Positions.** A code is a u64 with 1 to 64 positions. Position i is bit i, so the highest is tried first. A code with a bit above its positions is refused.
 - **Amounts.** A `Fixed` has 64 bits, 24 of them for the fraction, in a unit of your choice. A weight, an offset or a reference can be up to 2^32 units in size.
 - **Values.** A code stands for an offset plus the weights that it keeps. Calibration learns the offset too. Decoding rounds that sum once to the nearest unit, and a tie goes up.
+- **Averages.** `average` adds up what `decode` gives for each code, and divides by their number. It rounds that to the nearest unit, and a tie goes up, on both sides of zero. The values are whole already, so this can be a unit away from rounding the mean of the `exact` sums.
 - **Margins.** The *step* is the smallest weight. A position's margin is the sum of the later weights and one step, less its own weight. A sensor that decides in the middle of that margin can be wrong by half of it either way. A margin below zero is a *gap*.
 
 ## Calibrating
@@ -89,6 +96,7 @@ These are from bench/main.stet, on one core of an x86-64 server.
 | A code, by a plain loop over the weights | 8 ns | 25 ns |
 | A code, by `decode` | 1.3 ns | 2.1 ns |
 | A code, by `decode_into` | 0.9 ns | 1.9 ns |
+| A code, by `average` | 1.6 ns | 2.4 ns |
 | Calibrating from 5,000 readings | 0.6 ms | 27 ms |
 | Calibrating from 10 million readings | 180 ms | 350 ms |
 
@@ -100,6 +108,11 @@ With a tolerance, 10 million readings with 1% wrong take 2 to 12 seconds, depend
 **Decoding**
 - For any weights and any code, `decode` and `decode_into` give the exact sum, rounded once, and `exact` gives it unrounded. They fail just when a code has a stray bit. Given a `values` as long as `codes`, they can't panic, and `decode` and `decode_into` don't allocate.
 - When `decode_into` fails, it names the first code with a stray bit. The values before that one are decoded, and the rest are unchanged.
+
+**Averaging,** for any weights and any number of codes
+- `average` gives the mean of the decoded values, rounded to the nearest unit with a tie going up. It can't panic or overflow, and doesn't allocate.
+- The order of the codes never changes their average. It's never below the lowest value that they decode to, nor above the highest.
+- It fails with `NoCodes` just when the burst is empty, and with `StrayBits` just when a code has a stray bit. Then it names the first such code.
 
 **Calibration,** for any readings at 1 to 64 positions, by either call without a tolerance
 - You never get weights that the readings can't distinguish: any change to the weights or the offset would change the sum for the code of some reading that was used.
@@ -133,4 +146,4 @@ Both are about the weights that a report or a sensor is given. They carry over t
 - **That wrong readings are found.** Simulated sweeps and forced codes get 2% of flipped bits, stuck codes and wrong references, scattered or in a burst, and no good reading is listed. A script runs 10 million readings.
 - **That a sweep doesn't set aside what it would leave out anyway,** beyond the codes that end in 0000 or 1111. Also when a tolerance gives `uncertain`, `implausible` or `unmeasured_gap`, and when `Inconsistent`.
 - **That noisy forced codes find a gap** at positions 1 to 9, and no other.
-- The limits on weights, the labels, and the conversions to and from floats.
+- The message for an empty burst, the limits on weights, the labels, and the conversions to and from floats.
