@@ -116,27 +116,29 @@ With a tolerance, 10 million readings with 1% wrong take 2 to 12 seconds, depend
 
 **Calibration,** for any readings at 1 to 64 positions, by either call without a tolerance
 - You never get weights that the readings can't distinguish: any change to the weights or the offset would change the sum for the code of some reading that was used.
-- The weights and the offset are a least-squares fit to the readings that were used, each rounded to the nearest `Fixed`. `readings_used` and `worst_error` are right for those readings. `from_forced_codes` uses every reading. `from_sweep` chooses them by their codes' last four bits, and never uses a code that ends in 0000 or 1111.
-- If some weights give every reading exactly, and you get weights at all, you get those.
-- It's refused for a stray bit or a reference out of range just when some reading has one. Otherwise it's refused as `indistinguishable` just when the readings can't distinguish the weights. For a sweep, that's the readings of its first fit.
-
-These cover the calls that return, and it isn't proved that calibration can't panic. They rely on the solver's divisions leaving no remainder, which is checked on every call.
+- The weights and the offset are a least-squares fit to the readings that were used, each rounded to the nearest `Fixed`. `readings_used` and `worst_error` are right for those readings.
+- `from_forced_codes` uses every reading. `from_sweep` chooses readings by their codes' last four bits, and never uses a code that ends in 0000 or 1111. Which other endings it uses is only tested.
+- If some weights give every reading exactly, you get those weights or a refusal.
+- It's refused for a stray bit or a reference out of range just when some reading has one. Otherwise it's refused as `indistinguishable` just when the readings can't distinguish the weights. A sweep judges that on the readings that it chooses at first, and not on all of yours.
 
 **With a tolerance,** by either call
-- The readings that are set aside are listed in order, each with its exact error, which is over the tolerance. No reading that was used is further off than the tolerance.
+- The readings that are set aside are listed in order, each with its exact error, which is over the tolerance. No reading that was used is further off than the tolerance. These errors are measured from the weights returned, so it isn't proved that a listed reading is really wrong.
 - The calibration is the one that the call without a tolerance gives for the remaining readings, so all of the above holds of those.
 - At most one is set aside for every twenty used. If any is, the readings used distinguish the weights with any one of them taken away.
 - If the call without a tolerance succeeds, with a worst error within it, you get that answer and nothing is set aside.
 - It's refused for a stray bit, a reference out of range or indistinguishable weights just when the call without a tolerance is.
 - A sweep never sets aside a code that ends in 0000 or 1111.
 
-These too cover the calls that return. The search itself isn't proved: its answer is checked against these rules on every call.
+The search for wrong readings isn't proved, but its answer is checked against these rules on every call.
+
+**With or without a tolerance, it isn't proved** that good readings are accepted, that the weights are near the true ones when readings aren't exact, or that calibration can't panic. The proofs rely on the solver's divisions leaving no remainder, which is checked on every call.
 
 **Margins and gaps**
 - `margins` gives the margins defined above. `gaps` reports every weight that the later ones can't cover, with its shortfall, and no others. Each is listed once, lowest first.
-- If an input is in range and each of the simulated sensor's mistakes is within half of its position's margin, the code is within one step of the input. Larger mistakes and gaps add only their greatest excess. Without a gap, the noise in `measure` adds no more than its own size.
+- If an input is in range and each of the simulated sensor's mistakes is within half of its position's margin, the code's exact sum is within one step of the input. `decode` then rounds it, which can add half a unit. That's many steps if your step is far below one unit.
+- Larger mistakes don't add up: the error grows only by the most that any one of them exceeds half of its margin. A gap is a margin below zero, so it can add half of its width even with no mistake. Without a gap, the noise in `measure` adds no more than its own size.
 
-Both are about the weights that a report or a sensor is given. They carry over to a sensor's true weights when the readings are exact, but with noise or a sweep, that's only tested.
+These rules are about the weights that you pass in. Learned weights are proved to be the sensor's true ones only when the readings are exact, and a real sweep's aren't. **So a sweep can miss a real gap, or report it as far narrower than it is.** See "Calibrating", and REVIEWS.md.
 
 ## What's only tested
 - **Which positions a refusal names.** They're compared with a full search for every set of three-bit codes, and with a separate elimination at up to 64 positions. A bad reading's index is tested by example.
