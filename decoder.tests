@@ -104,8 +104,15 @@ test "a tied average goes up on both sides of zero" {
   expect four_positions(offset: -100.0).average([0, 0, 0, 1]) == -97
 }
 
-test "an average is of the decoded values, and not of the exact sums" {
-  expect Decoder.new(weights_of([0.5])).average([0, 1]) == 1
+test "an average is of the exact sums, and not of the decoded values" {
+  expect Decoder.new(weights_of([1.0, 1.8])).average([1, 2]) == 1
+  expect Decoder.new(weights_of([0.5])).average([0, 1]) == 0
+  expect Decoder.new(weights_of([0.5], offset: -1.75)).average([0, 1]) == -1
+}
+
+test "a mean that's under a half by less than any Fixed goes down" {
+  weights = Weights.new([Fixed { raw: 1 }], offset: Fixed { raw: units(0.5).raw - 1 })
+  expect Decoder.new(weights).average([0, 1]) == 0
 }
 
 test "a burst is refused for its first code with a stray bit" {
