@@ -140,7 +140,7 @@ pub fn Decoder.average(self, codes: [u64]) -> Int fails StrayBits | NoCodes {
   }
 
   claim if succeeds {
-    -codes.size <= 2 * (codes.sum(code => @rounded(code)) - result * codes.size) < codes.size
+    is_rounded_mean(codes.sum(code => @weights.value_of(code)), codes.size, result)
   }
 
   claim never allocates
@@ -188,6 +188,12 @@ spec fn Decoder.rounded(self, code: u64) -> Int {
   claim is_rounded(@weights.value_of(code), result)
 
   (@weights.value_of(code) + one / 2).floor_div(one)
+}
+
+// Whether `units` is the whole number nearest to the mean of `count` raw amounts, with ties going
+// up.
+spec fn is_rounded_mean(total: Int, count: Int, units: Int) -> Bool {
+  -count * one <= 2 * (total - units * count * one) < count * one
 }
 
 spec fn Decoder.is_first_stray(self, codes: [u64], at: Int) -> Bool {

@@ -134,12 +134,10 @@ test "a million codes with the largest weights average exactly" {
 // Divides as one would by hand, with a remainder, and checks the burst both ways round.
 fn expect_plain_average(weights: Weights, codes: [u64]) {
   decoder = Decoder.new(weights)
-  values = codes.map(code => plain_decode(weights, code))
-  lowest = values.min() else panic("the burst has a code")
-  excess = values.sum(value => value - lowest)
-  expected = lowest
-    + excess / codes.size
-    + if 2 * (excess % codes.size) >= codes.size { 1 } else { 0 }
+  total = codes.sum(code => i128(plain_sum(weights, code).raw))
+  divisor = i128(codes.size) * one
+  is_nearer_above = 2 * total.floor_mod(divisor) >= divisor
+  expected = Int(total.floor_div(divisor)) + if is_nearer_above { 1 } else { 0 }
   expect decoder.average(codes) == expected and decoder.average(codes.reversed()) == expected
 }
 
