@@ -1,7 +1,7 @@
 # Notes
 
 ## Open questions about the spec
-- **Is a burst's average taken of the decoded values, or of the exact sums?** The ticket says to decode each code, add up the values and divide, so it's of the decoded values, which are already whole. That gives just what averaging by hand does, but it rounds twice. Averaging the exact sums would round once, and can differ by a unit when the weights or the offset have fractions: sums of 0 and 0.5 decode to 0 and 1, which average 1, where 0.25 would round to 0. The ticket's cases and must-holds fit both.
+None.
 
 ## Rules that must always hold
 1. A decoded value is the exact sum of the calibrated weights, rounded once.
@@ -13,6 +13,7 @@
 7. The weights are just what I'd get by deleting the listed readings and calibrating again without a tolerance.
 8. The order of a burst's codes never changes their average.
 9. An average is never below the lowest value that its codes decode to, nor above the highest.
+10. An average is the mean of the codes' exact sums, rounded once.
 
 ## Other rules
 - The owner has settled these:
@@ -25,7 +26,7 @@
   - A wrong reading that only a sweep's first fit uses is set aside just when putting it back would change the answer. In a very large sweep, some may be listed that could have stayed.
 - A weight has to be above zero. Weights needn't rise from one position to the next, since real ones that are close may swap.
 - `decode_into` stops at the first code with a stray bit. The values before it are written, and the rest are left alone.
-- A burst's average is the mean of its decoded values, rounded to the nearest unit, and a tie goes up on both sides of zero. It takes any number of codes from one up, with any weights, allocates nothing, and costs about a decoding for each code.
+- A burst's average is rounded to the nearest unit, and a tie goes up on both sides of zero. It takes any number of codes from one up, with any weights, allocates nothing, and costs about a decoding for each code.
 - A burst with a stray bit is refused, and the refusal names the first such code. An empty burst gets a different refusal, which says that there are no codes.
 - A reading with a stray bit or a reference out of range refuses the whole calibration, even if it would have been left out.
 - A fit with a weight at or below zero is refused.

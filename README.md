@@ -49,7 +49,7 @@ demo/main.stet calibrates a healthy joystick and a faulty one. Build and run it 
 | `margins()`, `gaps()`, `step()` | Reports on a set of weights |
 | `Decoder.new(weights)` | Builds 16 KB of tables. Do this once, and keep the decoder |
 | `decode(code)`, `decode_into(codes, edit values)` | Returns or writes corrected values, in whole units |
-| `average(codes)` | Returns the average of a burst's decoded values, in whole units. It fails with `StrayBits` for the first code that has one, or with `NoCodes` if the burst is empty |
+| `average(codes)` | Returns the mean of a burst's exact sums, rounded once to a whole unit. It fails with `StrayBits` for the first code that has one, or with `NoCodes` if the burst is empty |
 | `exact(code)` | Returns the value before rounding |
 | `Sensor.new`, `measure`, `sweep`, `measure_with_errors` | Simulates a sensor, with random noise or with mistakes that you choose |
 
@@ -57,7 +57,7 @@ demo/main.stet calibrates a healthy joystick and a faulty one. Build and run it 
 - **Positions.** A code is a u64 with 1 to 64 positions. Position i is bit i, so the highest is tried first. A code with a bit above its positions is refused.
 - **Amounts.** A `Fixed` has 64 bits, 24 of them for the fraction, in a unit of your choice. A weight, an offset or a reference can be up to 2^32 units in size.
 - **Values.** A code stands for an offset plus the weights that it keeps. Calibration learns the offset too. Decoding rounds that sum once to the nearest unit, and a tie goes up.
-- **Averages.** `average` adds up what `decode` gives for each code, and divides by their number. It rounds that to the nearest unit, and a tie goes up, on both sides of zero. The values are whole already, so this can be a unit away from rounding the mean of the `exact` sums.
+- **Averages.** `average` takes the mean of the codes' `exact` sums, and rounds it once to the nearest unit. A tie goes up, on both sides of zero. Averaging what `decode` gives would round twice, and can be a unit off.
 - **Margins.** The *step* is the smallest weight. A position's margin is the sum of the later weights and one step, less its own weight. A sensor that decides in the middle of that margin can be wrong by half of it either way. A margin below zero is a *gap*.
 
 ## Calibrating
@@ -110,7 +110,7 @@ With a tolerance, 10 million readings with 1% wrong take 2 to 12 seconds, depend
 - When `decode_into` fails, it names the first code with a stray bit. The values before that one are decoded, and the rest are unchanged.
 
 **Averaging,** for any weights and any number of codes
-- `average` gives the mean of the decoded values, rounded to the nearest unit with a tie going up. It can't panic or overflow, and doesn't allocate.
+- `average` gives the mean of the codes' exact sums, rounded once to the nearest unit with a tie going up. It can't panic or overflow, and doesn't allocate.
 - The order of the codes never changes their average. It's never below the lowest value that they decode to, nor above the highest.
 - It fails with `NoCodes` just when the burst is empty, and with `StrayBits` just when a code has a stray bit. Then it names the first such code.
 

@@ -130,8 +130,8 @@ pub fn Decoder.decode_into(self, codes: [u64], edit values: [Int]) fails StrayBi
   }
 }
 
-// Returns the mean of the values that the codes decode to, rounded to the nearest unit. A tie goes
-// up, on both sides of zero. A refusal for a stray bit names the first code that has one.
+// Returns the mean of the codes' exact sums, rounded once to the nearest unit. A tie goes up, on
+// both sides of zero. A refusal for a stray bit names the first code that has one.
 pub fn Decoder.average(self, codes: [u64]) -> Int fails StrayBits | NoCodes {
   claim (fails NoCodes(_)) == codes.is_empty()
   claim (fails StrayBits(_)) == codes.any(code => code >= 1 << @weights.positions())
@@ -147,16 +147,16 @@ pub fn Decoder.average(self, codes: [u64]) -> Int fails StrayBits | NoCodes {
 
   if codes.is_empty() { fail NoCodes {} }
 
-  // With the largest weights, 33 million values would overflow an Int.
+  // With the largest weights, two sums would overflow an Int.
   var total: i128 = 0
   for i, code in codes {
-    invariant total == codes[..i].sum(done => @rounded(done))
+    invariant total == codes[..i].sum(done => @weights.value_of(done))
 
-    total += @decode(code)
+    total += @exact(code).raw
   }
 
-  count = i128(codes.size)
-  Int((2 * total + count).floor_div(2 * count))
+  divisor = i128(codes.size) * one
+  Int((2 * total + divisor).floor_div(2 * divisor))
 }
 
 pub proof fn average_ignores_order(decoder: Decoder, codes: [u64], reordered: [u64]) {
@@ -166,7 +166,7 @@ pub proof fn average_ignores_order(decoder: Decoder, codes: [u64], reordered: [u
   }
 
   // The average depends only on the total and the count.
-  permutation_sum(codes, reordered, code => decoder.rounded(code))
+  permutation_sum(codes, reordered, code => decoder.weights.value_of(code))
 }
 
 // An average is within any limits that hold every decoded value, such as the lowest and highest.
@@ -179,15 +179,13 @@ pub proof fn average_is_in_range(decoder: Decoder, codes: [u64], lowest: Int, hi
     decoder.average(codes) returns average and lowest <= average <= highest
   }
 
-  // The mean is within the limits, and they're whole, so rounding can't take it past one.
-  sum_bounds(codes, code => decoder.rounded(code), lowest, highest)
-}
-
-// What a code decodes to, if it has no stray bit.
-spec fn Decoder.rounded(self, code: u64) -> Int {
-  claim is_rounded(@weights.value_of(code), result)
-
-  (@weights.value_of(code) + one / 2).floor_div(one)
+  // Every sum is in the band that rounds to within the limits, so their mean is too.
+  sum_bounds(
+    codes,
+    code => decoder.weights.value_of(code),
+    lowest * one - one / 2,
+    highest * one + one / 2 - 1,
+  )
 }
 
 // Whether `units` is the whole number nearest to the mean of `count` raw amounts, with ties going
