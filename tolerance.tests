@@ -295,6 +295,32 @@ test "a stuck code doesn't get the readings of the offset blamed" {
   expect found.indexes() == wrong and found.calibration.weights == actual
 }
 
+// Exact readings that go through the codes in turn, `rounds` times.
+fn in_turn(actual: Weights, codes: [u64], rounds: Int) -> List<Reading> {
+  List.filled_by(rounds * codes.size, i => {
+    code = codes[i % codes.size]
+    Reading { code, reference: plain_sum(actual, code) }
+  })
+}
+
+// Code 0, and then each weight alone.
+fn each_alone(positions: Int) -> List<u64> {
+  [u64(0)] + List.filled_by(positions, position => u64(1) << position)
+}
+
+test "a few frozen readings that happen to agree don't outvote a weight's fifty good ones" {
+  set_time_limit(120s)
+  actual = Weights.geometric(64, units(1.4))
+  var readings = in_turn(actual, each_alone(64), 50)
+  frozen = List.filled_by(64, i => 1364 + i)
+  for index in frozen { readings[index].code = 1 << 62 }
+
+  found = Calibration.from_forced_codes_within(64, readings, units(each(1.0, 2.0, 10.0)))
+  expect found.indexes() == frozen
+  expect found.calibration
+    == Calibration { weights: actual, readings_used: 3186, worst_error: units(0.0) }
+}
+
 fn plain_call(method: Method, positions: Int, readings: [Reading]) -> Calibration {
   match method {
     :sweep => Calibration.from_sweep(positions, readings)
