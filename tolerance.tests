@@ -321,6 +321,72 @@ test "a few frozen readings that happen to agree don't outvote a weight's fifty 
     == Calibration { weights: actual, readings_used: 3186, worst_error: units(0.0) }
 }
 
+// Many codes measure the lower weights, but one code measures each of the top two. So 2% of the
+// readings can outnumber all of a weight's good ones.
+fn uneven_codes(edit rng: random.Rng) -> (Weights, List<u64>) {
+  lower = 4 + rng.below(4)
+  top = [1e3, 1e6].map(size => size * (1.0 + rng.float()))
+  actual = weights_of(List.filled_by(lower, i => 1.8.powi(i)) + top, offset: 100.0 * rng.float())
+  others = List.filled_by(30 + rng.below(60), _ => random_code(lower, edit rng))
+  (actual, each_alone(lower + 2) + others)
+}
+
+// The right weights leave every good reading within the tolerance. If no wrong reading is near
+// enough to stay in the fit, they're the true ones exactly, and there's no reason to refuse.
+fn expect_right_weights(actual: Weights, readings: [Reading], tolerance: Fixed) {
+  errors =
+    readings.map(reading => (reading.reference.raw - plain_sum(actual, reading.code).raw).abs())
+  is_clear = errors.all(error => error == 0 or error > 2 * tolerance.raw)
+  found = Calibration.from_forced_codes_within(actual.positions(), readings, tolerance) catch _ {
+    expect not is_clear
+    return
+  }
+
+  expect found.indexes().all(index => errors[index] > 0)
+  expect not is_clear or found.calibration.weights == actual
+}
+
+test "codes that are forced in turn give the right weights, wherever the code freezes" (seed: Int) {
+  set_time_limit(120s)
+  var rng = random.new(seed)
+  (actual, codes) = uneven_codes(edit rng)
+  var readings = in_turn(actual, codes, 24 + rng.below(25))
+  freezes = 1 + rng.below(2)
+  length = readings.size / 50 / freezes - rng.below(2) * rng.below(readings.size / 50 / freezes)
+  for _ in 0..freezes {
+    // It freezes after one of the first codes, at that code or at any other.
+    last_good = codes.size * rng.below(22) + rng.below(actual.positions() + 1)
+    stuck = if rng.chance(0.7) {
+      readings[last_good].code
+    } else {
+      random_code(actual.positions(), edit rng)
+    }
+
+    for edit reading in readings[last_good + 1..][..length] { reading.code = stuck }
+  }
+
+  expect_right_weights(actual, readings, units([0.0, 0.01, 1.0, 10.0, 100.0][rng.below(5)]))
+}
+
+test "wrong readings outvote a code's good ones only if more of them agree" (seed: Int) {
+  set_time_limit(120s)
+  var rng = random.new(seed)
+  (actual, codes) = uneven_codes(edit rng)
+  rounds = 24 + rng.below(25)
+  var readings = in_turn(actual, codes, rounds)
+  rng.shuffle(edit readings)
+
+  // They all claim a top weight's code, and each reference is shared by too few of them to win.
+  code = u64(1) << (actual.positions() - 1 - rng.below(2))
+  others = List.filled_by(readings.size, i => i).filter(index => readings[index].code != code)
+  sharing = 1 + rng.below(rounds - 1)
+  for nth, index in rng.sample(others, readings.size / 50) {
+    readings[index] = Reading { code, reference: units(300.0 + 5.0 * F64(nth / sharing)) }
+  }
+
+  expect_right_weights(actual, readings, units(1.0))
+}
+
 fn plain_call(method: Method, positions: Int, readings: [Reading]) -> Calibration {
   match method {
     :sweep => Calibration.from_sweep(positions, readings)
