@@ -14,6 +14,7 @@ None.
 8. The order of a burst's codes never changes their average.
 9. An average is never below the lowest value that its codes decode to, nor above the highest.
 10. An average is the mean of the codes' exact sums, rounded once.
+11. If I go through my forced codes in turn dozens of times, and the code freezes for up to 2% of the readings, a tolerance gives me the right weights or a refusal. A frozen reading that's within the tolerance stays in the fit, by rule 6.
 
 ## Other rules
 - The owner has settled these:

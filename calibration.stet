@@ -11,6 +11,7 @@ import ./readings {
   Reading, are_exact, can_distinguish, error_of, has_least_squares, is_best_fit, is_rounding_of,
   kept, moment_of, product_of, squared_errors, sum_for,
 }
+import ./repeats
 import ./suspects
 import ./totals { Totals }
 import ./weights {

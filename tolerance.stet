@@ -198,15 +198,19 @@ fn Job.search(self) -> Screened fails Refusal | Inconsistent {
   claim if fails Refusal(refusal) { @may_give(refusal) }
 
   usual_cost = @readings.size / readings_per_usual_fault
-  var best = @outcome_from([])
+  frozen = @frozen()
+  outvoted = if @method is :sweep { [] } else { repeats.outvoted(@readings, @tolerance) }
+  var best = @outcome_from(merged(frozen, outvoted))
   if best.cost() > usual_cost {
-    for start in suspects.fresh_starts(@positions, @readings, @first_endings()) {
+    var starts = suspects.fresh_starts(@positions, @readings, @first_endings())
+    if not outvoted.is_empty() { starts.insert(0, []) }
+    for start in starts {
       invariant if best is :answer(found) {
         @method.calibrate(@positions, found.remaining_of(@readings), @max_noise_gain) returns same
           and same == found.calibration
       }
 
-      outcome = @outcome_from(start)
+      outcome = @outcome_from(merged(frozen, start))
       if outcome.cost() < best.cost() { best = outcome }
       if best.cost() <= usual_cost { break }
     }
@@ -217,6 +221,22 @@ fn Job.search(self) -> Screened fails Refusal | Inconsistent {
     :refused(refusal) => fail refusal
     :nothing => fail Inconsistent {}
   }
+}
+
+// The readings of a frozen code, which every start suspects. Otherwise they could win by number,
+// and the cheapest answer would be a wrong one.
+fn Job.frozen(self) -> List<Size> {
+  if @method is :sweep { return [] }
+  found = repeats.frozen(@readings)
+  can_go = found.is_empty()
+    or distinguishes(totals_with(Totals.new(@positions), without(@readings, found)))
+  if can_go { found } else { [] }
+}
+
+fn merged(some_indexes: [Size], others: [Size]) -> List<Size> {
+  var all = (some_indexes + others).sorted()
+  all.dedup()
+  all
 }
 
 fn Job.outcome_from(self, start: [Size]) -> Outcome {

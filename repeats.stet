@@ -1,0 +1,80 @@
+// Picks out forced codes' readings that are likely to be wrong, by comparing them with their
+// repeats.
+//
+// Where one code alone measures a weight, a few wrong readings in every hundred can outnumber its
+// good ones. A fit then lands between them, and its errors say nothing about which are right.
+// Both functions return rising indexes, for a search to start from.
+
+import ./fixed { Fixed }
+import ./readings { Reading }
+
+// Codes that are forced in turn come up dozens of times each. Where they average fewer than this,
+// tallying them would take much memory and show little.
+const min_repeats = 12
+
+// If more than one reading in this many stands out, that's the set's pattern and not a fault.
+const readings_per_oddity = 10
+
+// A *spell* is all the readings in a row that have one code. When codes are forced in turn, each
+// spell comes round again at the same length, and a frozen code's doesn't. This returns the
+// readings of the spells that seldom do, however well their references agree.
+pub fn frozen(readings: [Reading]) -> List<Size> {
+  var counts = Map<(u64, Int), Int>(), start = 0
+  while start < readings.size {
+    length = spell_length(readings[start..])
+    counts.increment((readings[start].code, length))
+    if counts.size > readings.size / min_repeats { return [] }
+    start += length
+  }
+
+  var found = List<Size>()
+  start = 0
+  while start < readings.size {
+    length = spell_length(readings[start..])
+    if counts[(readings[start].code, length)] < min_repeats {
+      for index in start..start + length { found.push(index) }
+    }
+
+    if found.size > readings.size / readings_per_oddity { return [] }
+    start += length
+  }
+
+  found
+}
+
+fn spell_length(readings: [Reading]) -> Int {
+  readings.find_where(reading => reading.code != readings[0].code) else readings.size
+}
+
+// Returns the readings that aren't among the most of their code's that one sum could fit to within
+// `tolerance`. The readings have to be valid.
+pub fn outvoted(readings: [Reading], tolerance: Fixed) -> List<Size> {
+  var by_code = Map<u64, List<Size>>()
+  for index, reading in readings {
+    by_code.get_or_insert(reading.code, []).push(index)
+    if by_code.size > readings.size / min_repeats { return [] }
+  }
+
+  var found = List<Size>()
+  for _, edit indexes in by_code {
+    indexes.sort_by_int(index => readings[index].reference.raw)
+    (start, end) = fullest_band(indexes.map(index => readings[index].reference.raw), tolerance)
+    found.extend(indexes[..start])
+    found.extend(indexes[end..])
+    if found.size > readings.size / readings_per_oddity { return [] }
+  }
+
+  found.sorted()
+}
+
+// Returns where the longest stretch of rising references that are within `tolerance` of one amount
+// starts and ends.
+fn fullest_band(references: [Int], tolerance: Fixed) -> (Int, Int) {
+  var best = (0, 0), start = 0
+  for last, reference in references {
+    while reference - references[start] > 2 * i128(tolerance.raw) { start += 1 }
+    if last + 1 - start > best.1 - best.0 { best = (start, last + 1) }
+  }
+
+  best
+}

@@ -1,0 +1,33 @@
+import ./samples { units }
+
+fn in_turn(codes: [u64], rounds: Int) -> List<Reading> {
+  List.filled_by(rounds * codes.size, i => Reading {
+    code: codes[i % codes.size],
+    reference: units(F64(codes[i % codes.size])),
+  })
+}
+
+test "a spell is frozen if it seldom comes round again, whatever its length" {
+  var readings = in_turn([0, 0, 1, 2, 4], 40)
+  expect frozen(readings).is_empty()
+
+  for index in [8, 9] { readings[index].code = 1 }
+  readings[18].code = 7
+  expect frozen(readings) == [7, 8, 9, 18]
+}
+
+test "nothing is frozen unless most spells come round again" {
+  var readings = in_turn([0, 1, 2, 4], 40)
+  readings.sort_by(reading => reading.code)
+  expect frozen(readings).is_empty()
+  expect frozen(in_turn([0, 1, 2, 4], 11)).is_empty()
+  expect frozen([]).is_empty()
+}
+
+test "a code's readings are outvoted by the most that agree, though those aren't half" {
+  var readings = in_turn(List.filled_by(10, code => u64(code)), 12)
+  references = [9.0, 50.0, 11.0, 51.0, 10.0, 60.0, 9.5, 70.0, 11.0, 80.0, 52.0, 11.5]
+  for round, reference in references { readings[10 * round].reference = units(reference) }
+  expect outvoted(readings, units(1.0)) == [10, 30, 50, 70, 90, 100, 110]
+  expect outvoted(readings, Fixed { raw: Int.max_value() }).is_empty()
+}
