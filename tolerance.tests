@@ -278,6 +278,21 @@ test "an input in a low gap isn't called wrong, even where the sweep would fit i
   expect found.set_aside.size == 1 and found.gap_at(position) > 1.0
 }
 
+// Sweeps a converter that keeps whatever fits, from 0 up.
+fn plain_sweep(actual: Weights, count: Int, spacing: F64) -> List<Reading> {
+  List.filled_by(count, i => {
+    reference = units(spacing * F64(i))
+    Reading { code: convert(actual, leads_for(actual, :bottom), reference), reference }
+  })
+}
+
+test "the advised tolerance doesn't list a gap's inputs to get a sweep past its refusal" {
+  actual = weights_of([1.0, 1.7, 6.7, 10.0, 17.0, 29.0, 49.0, 83.0, 142.0, 241.0])
+  readings = plain_sweep(actual, 5800, spacing: 0.1)
+  expect Calibration.from_sweep(10, readings) fails :unmeasured_gap(2)
+  expect Calibration.from_sweep_within(10, readings, units(each(2.0, 3.0))) fails :unmeasured_gap(2)
+}
+
 test "a stuck code doesn't get the readings of the offset blamed" {
   // Each weight is measured alone. The stuck code keeps many, so a small move of the offset fits
   // it.
