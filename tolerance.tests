@@ -293,6 +293,40 @@ test "the advised tolerance doesn't list a gap's inputs to get a sweep past its 
   expect Calibration.from_sweep_within(10, readings, units(each(2.0, 3.0))) fails :unmeasured_gap(2)
 }
 
+test "a tolerance that's near a gap's errors neither lists its inputs nor lifts its refusal" {
+  set_time_limit(120s)
+  var rng = random.new(each(0..100))
+  position = 1 + rng.below(2)
+  base = 1.7 + 0.25 * rng.float()
+  var amounts = List.filled_by(10, i => base.powi(i))
+  amounts[position] = amounts[..position].sum() + 3.5 + 2.5 * rng.float()
+  for i in position + 1..10 { amounts[i] *= 1.5 }
+  actual = weights_of(amounts)
+  leads = leads_for(actual, Lean.all[rng.below(3)])
+  clean = whole_range(actual, 1500)
+    .map(reference => Reading { code: convert(actual, leads, reference), reference })
+
+  var readings = copy clean
+  wrong = rng.sample(List.filled_by(1500, i => i), 10 * rng.below(2))
+  for index in wrong { readings[index].reference = units(1e5) }
+  var is_refused = false
+  _ = Calibration.from_sweep(10, deleting(readings, wrong)) catch _ { is_refused = true }
+
+  // Few enough inputs are off by more than these that they could all be listed.
+  half_band = (actual.step().to_float() - actual.margins()[position].to_float()) / 2.0
+  for share in [0.85, 0.9, 0.95, 1.0, 1.05] {
+    found = Calibration.from_sweep_within(10, readings, units(share * half_band)) catch _ {
+      continue
+    }
+
+    expect not is_refused
+    for index in found.indexes().filter(index => not wrong.has(index)) {
+      beyond_sum = clean[index].reference.raw - plain_sum(actual, clean[index].code).raw
+      expect 0 <= beyond_sum < actual.step().raw
+    }
+  }
+}
+
 test "a stuck code doesn't get the readings of the offset blamed" {
   // Each weight is measured alone. The stuck code keeps many, so a small move of the offset fits
   // it.
