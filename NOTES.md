@@ -15,6 +15,7 @@ None.
 9. An average is never below the lowest value that its codes decode to, nor above the highest.
 10. An average is the mean of the codes' exact sums, rounded once.
 11. If I go through my forced codes in turn dozens of times, and the code freezes for up to 2% of the readings, a tolerance gives me the right weights or a refusal. A frozen reading that's within the tolerance stays in the fit, by rule 6.
+12. A tolerance never gets a sweep past a refusal for a gap by listing the inputs in that gap.
 
 ## Other rules
 - The owner has settled these:
@@ -44,5 +45,6 @@ With a tolerance, which is zero or more:
 - Stray bits, references out of range and indistinguishable weights are judged first, on all the readings.
 - If the remaining readings agree, but are refused as uncertain, implausible or having an unmeasured gap, that's the refusal. Otherwise, when no answer is found, the readings are refused as inconsistent.
 - The remaining readings get their own refusal only if they keep both limits above: one set aside for twenty, and any one taken away.
-- A sweep is refused as inconsistent if it would have to set aside an input that may be in a gap of over a step, at an end of the range.
+- A reading *could be good* if its reference is less than the tolerance past the sum of the next code on that side. A sweep is refused for an unmeasured gap if it would be once those readings were put back.
+- A sweep is refused as inconsistent if it would have to set aside an input that may be in a gap that its weights show. That's one between its code's sum and half a step past the sum across the gap, unless the fit leaves out one of that position's runs, or one at an end of the range if the gap is over a step.
 - The same input always gives the same answer. One is found for thousands of readings with up to 2% wrong, scattered or in one burst, if the tolerance is well above their noise and step.

@@ -1,6 +1,6 @@
 // Learns a sensor's weights from readings of known references.
 
-part redundancy, tolerance, proofs/calibration, proofs/redundancy, proofs/tolerance
+part gap_inputs, redundancy, tolerance, proofs/calibration, proofs/redundancy, proofs/tolerance
 
 import ./decoder { Decoder }
 import ./endings { Endings, Run, Scatter, every_ending }

@@ -313,23 +313,11 @@ fn Job.answer_without(self, indexes: [Size], scattered: Endings = Endings { bits
 
   if @method is :sweep {
     if hidden_gap(found) is some(position) { fail :unmeasured_gap(position) }
-    if set_aside.any(wrong => @may_be_in_end_gap(wrong, found.calibration.weights)) { return none }
+    if @gap_hidden_by(set_aside, found) is some(position) { fail :unmeasured_gap(position) }
+    if @blames_gap_inputs(set_aside, found) { return none }
   }
 
   Screened { calibration: found.calibration, set_aside }
-}
-
-// A gap at position 1 or 2 may be met only at an end of the range, where every other decision
-// agrees. That's too seldom to scatter a run, so the sweep fits those readings, but they aren't
-// wrong.
-fn Job.may_be_in_end_gap(self, wrong: WrongReading, learned: Weights) -> Bool {
-  code = @readings[wrong.index].code
-  learned.gaps().any(gap => {
-    bit = u64(1) << gap.position
-    (code == bit or code == learned.largest_code() ^ bit)
-      and gap.width > learned.step()
-      and wrong.error.raw.abs() - gap.width.raw <= @tolerance.raw
-  })
 }
 
 // Looks for an answer in which a low gap makes the sweep fit again, without a scattered run.

@@ -320,10 +320,10 @@ test "a tolerance that's near a gap's errors neither lists its inputs nor lifts 
     }
 
     expect not is_refused
-    for index in found.indexes().filter(index => not wrong.has(index)) {
+    expect found.indexes().all(index => {
       beyond_sum = clean[index].reference.raw - plain_sum(actual, clean[index].code).raw
-      expect 0 <= beyond_sum < actual.step().raw
-    }
+      wrong.has(index) or 0 <= beyond_sum < actual.step().raw
+    })
   }
 }
 
