@@ -327,6 +327,24 @@ test "a tolerance that's near a gap's errors neither lists its inputs nor lifts 
   }
 }
 
+fn swept_by_sensor(actual: Weights, top: F64, count: Size) -> List<Reading> {
+  var device = Sensor.new(actual, 0.0, units(0.0), seed: 0)
+  device.sweep(units(0.0), units(top), count)
+}
+
+test "a flipped bit that gets a sweep refused for an unmeasured gap is set aside" {
+  actual = weights_of([1.0, 1.8, 5.8, 5.8, 10.5, 19.0, 34.0, 61.0, 110.0, 198.0, 357.0, 643.0])
+  var readings = swept_by_sensor(actual, 1425.0, 5700)
+  readings[600].code ^= 1 << 11
+  expect Calibration.from_sweep(12, readings) fails :unmeasured_gap(2)
+
+  found = Calibration.from_sweep_within(12, readings, units(each(2.0, 5.0, 20.0)))
+  expect found.indexes() == [600] and (found.set_aside[0].error.to_float() + 643.02).abs() < 0.005
+  expect found.calibration.readings_used == 5695
+  expect (found.calibration.worst_error.to_float() - 1.150).abs() < 0.0005
+  expect (found.gap_at(2) - 0.523).abs() < 0.0005
+}
+
 test "a stuck code doesn't get the readings of the offset blamed" {
   // Each weight is measured alone. The stuck code keeps many, so a small move of the offset fits
   // it.
