@@ -345,6 +345,42 @@ test "a flipped bit that gets a sweep refused for an unmeasured gap is set aside
   expect (found.gap_at(2) - 0.523).abs() < 0.0005
 }
 
+// Checks that a tolerance does as well as deleting the wrong readings by hand, if that gives an
+// answer that's well within it and can spare any reading.
+fn expect_found_as_by_hand(positions: Int, readings: [Reading], wrong: [Int], tolerance: Fixed) {
+  good = deleting(readings, wrong)
+  by_hand = fit_sweep(positions, good, 4.0) catch _ { return }
+  if hidden_gap(by_hand) is not none or 2 * by_hand.calibration.worst_error.raw > tolerance.raw {
+    return
+  }
+
+  if not can_spare_any(positions, good.filter(reading => by_hand.used.has(reading.code))) { return }
+
+  found = Calibration.from_sweep_within(positions, readings, tolerance)
+  expect_rules_kept(found, :sweep, readings, tolerance)
+  expect found.indexes().all(index => wrong.has(index))
+}
+
+test "one wrong reading doesn't get a sweep with a low gap refused" {
+  set_time_limit(120s)
+  var rng = random.new(each(0..100))
+  position = 1 + rng.below(3)
+  base = 1.55 + 0.4 * rng.float()
+  var amounts = List.filled_by(11, i => base.powi(i))
+  amounts[position] = amounts[..position].sum() + 2.0 + 4.0 * rng.float()
+  actual = weights_of(amounts)
+  leads = leads_for(actual, Lean.all[rng.below(3)])
+  clean = whole_range(actual, 1500)
+    .map(reference => Reading { code: convert(actual, leads, reference), reference })
+
+  for _ in 0..6 {
+    var readings = copy clean
+    index = rng.below(1500)
+    readings[index].code ^= 1 << 10
+    expect_found_as_by_hand(11, readings, [index], units(if rng.chance(0.5) { 2.0 } else { 5.0 }))
+  }
+}
+
 test "a stuck code doesn't get the readings of the offset blamed" {
   // Each weight is measured alone. The stuck code keeps many, so a small move of the offset fits
   // it.
