@@ -65,7 +65,14 @@ pub fn Calibration.from_sweep_within(
   job = Job { method: :sweep, positions, readings, tolerance, max_noise_gain }
   plain = job.answer_without([]) catch :unmeasured_gap(position) {
     // A wrong reading that only the second fit uses may be all that kept it from measuring the gap.
-    return job.answer_by_second_fit([]) else fail :unmeasured_gap(position)
+    if (job.answer_by_second_fit([]) catch _ { none }) is some(answer) { return answer }
+
+    // One that only the first fit uses may have sent the second to the wrong readings.
+    if suspects.agree(positions, readings, job.first_endings(), tolerance) {
+      fail :unmeasured_gap(position)
+    }
+
+    return job.search() catch _ { fail :unmeasured_gap(position) }
   }
 
   if plain is some(answer) { return answer }
@@ -247,11 +254,21 @@ fn Job.outcome_from(self, start: [Size]) -> Outcome {
   }
 
   indexes = suspects.find(@positions, @readings, @first_endings(), @tolerance, start)
+  var failure = Outcome.nothing
   found = (@answer_by_second_fit(indexes) else @answer_without(indexes)) catch refusal {
-    return :refused(refusal)
+    failure = :refused(refusal)
+    none
   }
 
-  if found is some(answer) { :answer(answer) } else { :nothing }
+  if found is some(answer) { return :answer(answer) }
+
+  // The suspects may include a wide gap's inputs, without which its run doesn't stand out.
+  fewer = @beyond_low_gaps(indexes) else return failure
+  if (@answer_by_second_fit(fewer) catch _ { none }) is some(answer) {
+    :answer(answer)
+  } else {
+    failure
+  }
 }
 
 // Calibrates without the readings at these rising indexes. It returns none if that isn't an answer,
@@ -336,11 +353,7 @@ fn Job.answer_by_second_fit(self, first_suspects: [Size]) -> Screened? fails Ref
   claim if fails Refusal(refusal) { @may_give(refusal) }
 
   if @method is not :sweep { return none }
-  remaining = without(@readings, first_suspects)
-  first = fit(@positions, remaining, @max_noise_gain, @first_endings(), :shared_by_code) catch _ {
-    return none
-  }
-
+  first = try @first_fit_without(first_suspects)
   used = try first.endings_to_retry()
   run = first.scattered[0]
 
@@ -357,6 +370,11 @@ fn Job.answer_by_second_fit(self, first_suspects: [Size]) -> Screened? fails Ref
 
   spoilers = @spoilers_among(far_off, wrong, used)
   @answer_without((wrong + spoilers).sorted(), Endings { bits: run.endings })
+}
+
+fn Job.first_fit_without(self, indexes: [Size]) -> Fit? {
+  remaining = without(@readings, indexes)
+  fit(@positions, remaining, @max_noise_gain, @first_endings(), :shared_by_code) catch _ { none }
 }
 
 // Returns none unless the sweep's final fit, without these readings, is to the endings in `used`.
