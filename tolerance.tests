@@ -381,6 +381,30 @@ test "one wrong reading doesn't get a sweep with a low gap refused" {
   }
 }
 
+test "a burst of stuck codes is set aside from a sweep in a low base" {
+  var readings = plain_sweep(Weights.geometric(18, units(1.5)), 5000, spacing: 0.591)
+  stuck = List.filled_by(100, i => 4000 + i)
+  for index in stuck { readings[index].code = 158_995 }
+
+  found = Calibration.from_sweep_within(18, readings, units(5.0))
+  expect found.indexes() == stuck
+  expect found.set_aside.all(wrong => wrong.error.to_float().abs() > 700.0)
+  expect found.calibration.readings_used == 2830
+  expect (found.calibration.worst_error.to_float() - 0.528).abs() < 0.0005
+}
+
+test "flips of an oversized weight's bit are set aside, though few good readings keep it" {
+  var readings = ramp(3, 1.9)
+  for index in 50..5000 by 100 { readings[index].code ^= 1 << 3 }
+
+  found = swept(readings, each(2.0, 4.0))
+  expect found.indexes() == flips_other_than([]).filter(index => 0 < readings[index].code & 7 < 7)
+  expect found.set_aside.size == 16 and found.indexes()[..2] == [50, 450]
+  expect found.calibration.readings_used == 1598
+  expect (found.calibration.worst_error.to_float() - 0.558).abs() < 0.0005
+  expect (found.gap_at(3) - 4.94).abs() < 0.005
+}
+
 test "a stuck code doesn't get the readings of the offset blamed" {
   // Each weight is measured alone. The stuck code keeps many, so a small move of the offset fits
   // it.
