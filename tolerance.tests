@@ -405,6 +405,43 @@ test "flips of an oversized weight's bit are set aside, though few good readings
   expect (found.gap_at(3) - 4.94).abs() < 0.005
 }
 
+test "2% of wrong codes are set aside from a sweep in a low base, wherever it decides" {
+  set_time_limit(120s)
+  var rng = random.new(each(0..60))
+  actual = Weights.geometric(16, units(1.47 + 0.04 * rng.float()))
+  leads = leads_for(actual, Lean.all[rng.below(3)])
+  var readings = whole_range(actual, 2500)
+    .map(reference => Reading { code: convert(actual, leads, reference), reference })
+
+  wrong = two_percent_of(2500, is_burst: rng.chance(0.5), edit rng)
+  fault = [Fault.stuck, :stuck, :garbled, :one_bit_flips, :any_bit_flips][rng.below(5)]
+  spoil(edit readings, wrong, fault, 16, edit rng)
+  expect_found_as_by_hand(16, readings, wrong, units(2.0))
+}
+
+test "flips of an oversized weight's bit don't get a sweep refused as implausible" {
+  set_time_limit(120s)
+  var rng = random.new(each(0..100))
+  position = 3 + rng.below(3)
+  base = 1.6 + 0.25 * rng.float()
+  var amounts = List.filled_by(13, i => base.powi(i))
+  amounts[position] *= 1.6 + 0.6 * rng.float()
+  var readings = swept_by_sensor(weights_of(amounts), amounts.sum(), 2500)
+  wrong = two_percent_of(2500, is_burst: rng.chance(0.5), edit rng)
+  for index in wrong { readings[index].code ^= u64(1) << position }
+  expect_found_as_by_hand(13, readings, wrong, units(2.0))
+}
+
+fn two_percent_of(count: Int, is_burst: Bool, edit rng: random.Rng) -> List<Int> {
+  every_index = List.filled_by(count, i => i)
+  start = rng.below(count - count / 50 + 1)
+  if is_burst {
+    copy every_index[start..start + count / 50]
+  } else {
+    rng.sample(every_index, count / 50)
+  }
+}
+
 test "a stuck code doesn't get the readings of the offset blamed" {
   // Each weight is measured alone. The stuck code keeps many, so a small move of the offset fits
   // it.
@@ -596,9 +633,7 @@ test "2% of wrong readings are found in ordinary use, scattered or in a burst" (
     }
   }
 
-  every_index = List.filled_by(2000, i => i)
-  start = rng.below(1961)
-  wrong = if is_burst { copy every_index[start..start + 40] } else { rng.sample(every_index, 40) }
+  wrong = two_percent_of(2000, is_burst, edit rng)
   spoil(edit readings, wrong, fault, positions, edit rng)
 
   found = tolerant_call(method, positions, readings, units(2.0))
