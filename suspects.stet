@@ -9,6 +9,7 @@ import ./endings { Endings }
 import ./fixed { Fixed }
 import ./least_squares { Estimate }
 import ./noise { leverage_of }
+import ./order { longest_rise }
 import ./readings { Reading }
 import ./totals { Totals }
 import ./weights { PositionCount, RawAmount }
@@ -29,25 +30,23 @@ pub fn find(
   tolerance: Fixed,
   start: [Size] = [],
 ) -> List<Size> {
-  search = Search.new(positions, readings, used, tolerance)
-  var suspects = copy start
-  var trial = search.fit_without(suspects) else return []
-  while suspects.size < search.max_suspects {
-    worst = search.worst_of(trial, suspects)
-    if worst.is_empty() { break }
-    (more, next) = search.take_out(worst, suspects, trial) else break
-    suspects = more
-    trial = next
-  }
-
-  for _ in 0..max_settling_rounds {
-    far_off = search.far_off(trial)
-    if far_off == suspects or far_off.size > search.max_suspects { break }
-    trial = search.fit_without(far_off) else break
-    suspects = far_off
-  }
-
+  (suspects, _) = Search.new(positions, readings, used, tolerance).run(start) else return []
   suspects
+}
+
+// Returns suspects for `find` to start from in a sweep, which are those that disagree with a fit to
+// the readings that are in order. It returns no suspects if that fit is no use.
+pub fn start_from_order(
+  positions: PositionCount,
+  readings: [Reading],
+  used: Endings,
+  tolerance: Fixed,
+) -> List<Size> {
+  rise = longest_rise(readings)
+  (_, trial) = Search.new(positions, rise, used, tolerance).run([]) else return []
+  search = Search.new(positions, readings, used, tolerance)
+  far_off = search.far_off(trial)
+  if far_off.size <= search.max_suspects { far_off } else { [] }
 }
 
 // A wrong code that's unlike the good ones can pull a fit all the way to itself, so that good
@@ -122,6 +121,28 @@ fn totals_of(positions: PositionCount, readings: [Reading], used: Endings) -> To
   }
 
   sums
+}
+
+// Returns the suspects that a search from `start` ends with, and the fit without them.
+fn Search.run(self, start: [Size]) -> (List<Size>, Trial)? {
+  var suspects = copy start
+  var trial = try @fit_without(suspects)
+  while suspects.size < @max_suspects {
+    worst = @worst_of(trial, suspects)
+    if worst.is_empty() { break }
+    (more, next) = @take_out(worst, suspects, trial) else break
+    suspects = more
+    trial = next
+  }
+
+  for _ in 0..max_settling_rounds {
+    far_off = @far_off(trial)
+    if far_off == suspects or far_off.size > @max_suspects { break }
+    trial = @fit_without(far_off) else break
+    suspects = far_off
+  }
+
+  (suspects, trial)
 }
 
 // Returns none if the other readings can't distinguish the weights.

@@ -209,7 +209,7 @@ fn Job.search(self) -> Screened fails Refusal | Inconsistent {
   outvoted = if @method is :sweep { [] } else { repeats.outvoted(@readings, @tolerance) }
   var best = @outcome_from(merged(frozen, outvoted))
   if best.cost() > usual_cost {
-    var starts = suspects.fresh_starts(@positions, @readings, @first_endings())
+    var starts = @fresh_starts()
     if not outvoted.is_empty() { starts.insert(0, []) }
     for start in starts {
       invariant if best is :answer(found) {
@@ -228,6 +228,16 @@ fn Job.search(self) -> Screened fails Refusal | Inconsistent {
     :refused(refusal) => fail refusal
     :nothing => fail Inconsistent {}
   }
+}
+
+fn Job.fresh_starts(self) -> List<List<Size>> {
+  used = @first_endings()
+  var starts = suspects.fresh_starts(@positions, @readings, used)
+  if @method is :sweep {
+    starts.insert(0, suspects.start_from_order(@positions, @readings, used, @tolerance))
+  }
+
+  starts
 }
 
 // The readings of a frozen code, which every start suspects. Otherwise they could win by number,
@@ -357,7 +367,8 @@ fn Job.answer_by_second_fit(self, first_suspects: [Size]) -> Screened? fails Ref
   used = try first.endings_to_retry()
   run = first.scattered[0]
 
-  wrong = suspects.find(@positions, @readings, used, @tolerance)
+  start = suspects.start_from_order(@positions, @readings, used, @tolerance)
+  wrong = suspects.find(@positions, @readings, used, @tolerance, start)
   left_out = first_suspects.filter(index => not used.has(@readings[index].code))
   learned = try @second_weights_without(wrong + left_out, used)
 
