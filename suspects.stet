@@ -51,19 +51,24 @@ pub fn start_from_order(
 
 // A wrong code that's unlike the good ones can pull a fit all the way to itself, so that good
 // readings take the blame. This returns other suspects for `find` to start from, which are the
-// readings that have the most pull on their own sums.
+// readings that have the most pull on their own sums. Those in `blamed` aren't counted or
+// suspected.
 pub fn fresh_starts(
   positions: PositionCount,
   readings: [Reading],
   used: Endings,
+  blamed: [Size] = [],
 ) -> List<List<Size>> {
-  sums = totals_of(positions, readings, used)
-  estimates = least_squares.solve(sums.products(), sums.moments()) catch _ { return [] }
-  var ranked = List<(F64, Size)>()
+  passed_over = Set.of(blamed)
+  var sums = Totals.new(positions), counted = List<Size>()
   for index, reading in readings {
-    if used.has(reading.code) { ranked.push((leverage_of(estimates, reading.code), index)) }
+    if not used.has(reading.code) or passed_over.has(index) { continue }
+    sums.add(reading.code, reading.reference.raw)
+    counted.push(index)
   }
 
+  estimates = least_squares.solve(sums.products(), sums.moments()) catch _ { return [] }
+  var ranked = counted.map(index => (leverage_of(estimates, readings[index].code), index))
   ranked.sort_by(((leverage, _)) => -leverage)
 
   // The first covers 2% of wrong codes. The smaller ones spare good codes that are rare too.

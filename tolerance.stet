@@ -209,7 +209,7 @@ fn Job.search(self) -> Screened fails Refusal | Inconsistent {
   outvoted = if @method is :sweep { [] } else { repeats.outvoted(@readings, @tolerance) }
   var best = @outcome_from(merged(frozen, outvoted))
   if best.cost() > usual_cost {
-    var starts = @fresh_starts()
+    var starts = @fresh_starts(best)
     if not outvoted.is_empty() { starts.insert(0, []) }
     for start in starts {
       invariant if best is :answer(found) {
@@ -230,11 +230,18 @@ fn Job.search(self) -> Screened fails Refusal | Inconsistent {
   }
 }
 
-fn Job.fresh_starts(self) -> List<List<Size>> {
+// Returns other suspects to start from, once a search has had this poor outcome.
+fn Job.fresh_starts(self, first: Outcome) -> List<List<Size>> {
   used = @first_endings()
   var starts = suspects.fresh_starts(@positions, @readings, used)
-  if @method is :sweep {
-    starts.insert(0, suspects.start_from_order(@positions, @readings, used, @tolerance))
+  if @method is not :sweep { return starts }
+  starts.insert(0, suspects.start_from_order(@positions, @readings, used, @tolerance))
+
+  // Flips of a bit that's seldom kept can outnumber its good readings, and agree that it weighs
+  // nothing. No sensor's weight does, so the readings that were blamed get their turn.
+  if first is :refused(:implausible(_)) {
+    blamed = suspects.find(@positions, @readings, used, @tolerance)
+    starts.append(suspects.fresh_starts(@positions, @readings, used, blamed))
   }
 
   starts
