@@ -532,6 +532,23 @@ test "codes that are forced in turn give the right weights, wherever the code fr
   expect_right_weights(actual, readings, units([0.0, 0.01, 1.0, 10.0, 100.0][rng.below(5)]))
 }
 
+test "a code that freezes at the same place in many rounds doesn't win either" (seed: Int) {
+  set_time_limit(120s)
+  var rng = random.new(seed)
+  (actual, codes) = uneven_codes(edit rng)
+  rounds = 24 + rng.below(25)
+  var readings = in_turn(actual, codes, rounds)
+  length = 2 + rng.below(3)
+  place = rng.below(actual.positions() + 1)
+  freezes = min(readings.size / 50 / length, rounds - 2)
+  for round in rng.sample(List.filled_by(rounds, i => i), freezes) {
+    last_good = codes.size * round + place
+    for edit reading in readings[last_good + 1..][..length] { reading.code = codes[place] }
+  }
+
+  expect_right_weights(actual, readings, units([0.0, 1.0, 10.0, 100.0][rng.below(4)]))
+}
+
 test "wrong readings outvote a code's good ones only if more of them agree" (seed: Int) {
   set_time_limit(120s)
   var rng = random.new(seed)
