@@ -16,9 +16,10 @@ const min_repeats = 12
 const readings_per_oddity = 10
 
 // A *spell* is all the readings in a row that have one code. When codes are forced in turn, each
-// spell comes round again at the same length, and a frozen code's doesn't. This returns the
-// readings of the spells that seldom do, however well their references agree.
-pub fn frozen(readings: [Reading]) -> List<Size> {
+// spell comes round again at the same length, and its references agree. This returns all the
+// readings of a spell that seldom comes round, and in any other, those that have moved on from its
+// first. The readings have to be valid.
+pub fn frozen(readings: [Reading], tolerance: Fixed) -> List<Size> {
   var counts = Map<(u64, Int), Int>(), start = 0
   while start < readings.size {
     length = spell_length(readings[start..])
@@ -31,8 +32,12 @@ pub fn frozen(readings: [Reading]) -> List<Size> {
   start = 0
   while start < readings.size {
     length = spell_length(readings[start..])
-    if counts[(readings[start].code, length)] < min_repeats {
-      for index in start..start + length { found.push(index) }
+    first = readings[start]
+    is_rare = counts[(first.code, length)] < min_repeats
+    for index in start..start + length {
+      if is_rare or not can_agree(first.reference.raw, readings[index].reference.raw, tolerance) {
+        found.push(index)
+      }
     }
 
     if found.size > readings.size / readings_per_oddity { return [] }
@@ -67,14 +72,18 @@ pub fn outvoted(readings: [Reading], tolerance: Fixed) -> List<Size> {
   found.sorted()
 }
 
-// Returns where the longest stretch of rising references that are within `tolerance` of one amount
-// starts and ends.
+// Returns where the longest stretch of rising references that can agree starts and ends.
 fn fullest_band(references: [Int], tolerance: Fixed) -> (Int, Int) {
   var best = (0, 0), start = 0
   for last, reference in references {
-    while reference - references[start] > 2 * i128(tolerance.raw) { start += 1 }
+    while not can_agree(references[start], reference, tolerance) { start += 1 }
     if last + 1 - start > best.1 - best.0 { best = (start, last + 1) }
   }
 
   best
+}
+
+// Whether two references could both be within `tolerance` of one sum.
+fn can_agree(reference: Int, other: Int, tolerance: Fixed) -> Bool {
+  (reference - other).abs() <= 2 * i128(tolerance.raw)
 }

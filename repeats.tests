@@ -9,19 +9,26 @@ fn in_turn(codes: [u64], rounds: Int) -> List<Reading> {
 
 test "a spell is frozen if it seldom comes round again, whatever its length" {
   var readings = in_turn([0, 0, 1, 2, 4], 40)
-  expect frozen(readings).is_empty()
+  expect frozen(readings, units(10.0)).is_empty()
 
   for index in [8, 9] { readings[index].code = 1 }
   readings[18].code = 7
-  expect frozen(readings) == [7, 8, 9, 18]
+  expect frozen(readings, units(10.0)) == [7, 8, 9, 18]
+}
+
+test "a spell that often comes round is frozen from where its reference moves on" {
+  var readings = in_turn([0, 1, 2, 4], 40)
+  for round in 0..15 { readings[4 * round + 3].code = 2 }
+  expect frozen(readings, units(0.9)) == List.filled_by(15, round => Size(4 * round + 3))
+  expect frozen(readings, units(1.0)).is_empty()
 }
 
 test "nothing is frozen unless most spells come round again" {
   var readings = in_turn([0, 1, 2, 4], 40)
   readings.sort_by(reading => reading.code)
-  expect frozen(readings).is_empty()
-  expect frozen(in_turn([0, 1, 2, 4], 11)).is_empty()
-  expect frozen([]).is_empty()
+  expect frozen(readings, units(10.0)).is_empty()
+  expect frozen(in_turn([0, 1, 2, 4], 11), units(10.0)).is_empty()
+  expect frozen([], units(10.0)).is_empty()
 }
 
 test "a code's readings are outvoted by the most that agree, though those aren't half" {

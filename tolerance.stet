@@ -251,7 +251,7 @@ fn Job.fresh_starts(self, first: Outcome) -> List<List<Size>> {
 // and the cheapest answer would be a wrong one.
 fn Job.frozen(self) -> List<Size> {
   if @method is :sweep { return [] }
-  found = repeats.frozen(@readings)
+  found = repeats.frozen(@readings, @tolerance)
   can_go = found.is_empty()
     or distinguishes(totals_with(Totals.new(@positions), without(@readings, found)))
   if can_go { found } else { [] }
