@@ -26,6 +26,8 @@ None.
   - A wrong reference is the tolerance's job. Without one, it's fitted like any other.
   - A tolerance keeps its own calls, result and failure.
   - A wrong reading that only a sweep's first fit uses is set aside just when putting it back would change the answer. In a very large sweep, some may be listed that could have stayed.
+  - If most of a weight's readings are wrong in the same way, they may win, even when they're under 2% of the whole.
+  - A sweep may show a gap at positions 0 to 3 at any fraction of its width, miss it, or show one that isn't there.
 - A weight has to be above zero. Weights needn't rise from one position to the next, since real ones that are close may swap.
 - `decode_into` stops at the first code with a stray bit. The values before it are written, and the rest are left alone.
 - A burst's average is rounded to the nearest unit, and a tie goes up on both sides of zero. It takes any number of codes from one up, with any weights, allocates nothing, and costs about a decoding for each code.
@@ -37,7 +39,7 @@ None.
 - A sweep that isn't exact is refused if position 1, 2 or 3 comes out over an eighth larger than the one above it, yet shows no more than a step of gap.
 
 With a tolerance, which is zero or more:
-- If calibrating without it succeeds, with a worst error no greater than the tolerance, that's the answer.
+- If calibrating without it succeeds, with a worst error no greater than the tolerance, that's the answer. This comes first where rules clash, so it stands even if deleting a reading that its final fit leaves out would change it.
 - Otherwise wrong readings are set aside, and listed by index and error, lowest index first. An error is the reference less the exact sum. The count of readings used and the worst error are those of the remaining readings.
 - A sweep never sets aside a reading that it would leave out anyway.
 - At most one reading is set aside for every twenty in the final fit.
@@ -47,4 +49,4 @@ With a tolerance, which is zero or more:
 - The remaining readings get their own refusal only if they keep both limits above: one set aside for twenty, and any one taken away.
 - A reading *could be good* if its reference is less than the tolerance past the sum of the next code on that side. A sweep is refused for an unmeasured gap if it would be once those readings were put back.
 - A sweep is refused as inconsistent if it would have to set aside an input that may be in a gap that its weights show. That's one between its code's sum and half a step past the sum across the gap, unless the fit leaves out one of that position's runs, or one at an end of the range if the gap is over a step.
-- The same input always gives the same answer. One is found for thousands of readings with up to 2% wrong, scattered or in one burst, if the tolerance is well above their noise and step.
+- The same input always gives the same answer. The search needn't find every one. It's meant for thousands of readings with up to 2% wrong, scattered or in one burst, and a tolerance well above their noise and step. README.md says how often it fails there.

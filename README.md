@@ -63,30 +63,33 @@ demo/main.stet calibrates a healthy joystick and a faulty one. Build and run it 
 ## Calibrating
 The fit is by least squares, solved exactly in integers and then rounded to `Fixed`. It's refused, with the positions at fault, if other weights would fit just as well, or if a weight's error would be more than `max_noise_gain` times a reading's. That's an optional last argument, and 4 by default. In a sweep, readings with the same code are taken to share one error, since the sensor rounds the same way each time. So it takes new references to meet the limit, and not repeats. The limit is on each weight alone. The offset, or a sum of many weights, can be much further off.
 
-Sweep the whole range, with a few thousand different references. `from_sweep` leaves out those whose last three decisions agree, since the input may have been in a gap or out of range. A gap at position 1 or 2 shows up as larger errors among the codes that end in 01, 10, 011 or 100. It then tries to fit without those, and refuses with `unmeasured_gap` if the weights would still hide the gap. `readings_used` counts the readings in the final fit. Without a tolerance it doesn't look for wrong references, which show only in `worst_error`. With only a few dozen references, that can be near zero while the weights are several steps off.
+Sweep the whole range, with a few thousand different references. `from_sweep` leaves out those whose last three decisions agree, since the input may have been in a gap or out of range. A gap at position 1 or 2 shows up as larger errors among the codes that end in 01, 10, 011 or 100. It then tries to fit without those, and refuses with `unmeasured_gap` if the weights would still hide the gap. `readings_used` counts the readings in the final fit. Without a tolerance it doesn't look for wrong references, which show only in `worst_error`, and only if the final fit uses them. With only a few dozen references, that can be near zero while the weights are several steps off.
 
 **A sweep can't settle whether positions 0 to 3 have a gap. Forced codes can.** The sensor's own rounding limits what a sweep learns, and a sensor with a gap at position 1 can give the very same sweep as one without. After a sweep:
 - In base 1.8 the smallest weights come out about a quarter of a step low, and in lower bases up to a step off. So a gap that's narrower than a step may not be real. With 200 references or fewer, a wider one may not be either.
 - **Below base 1.65, values can be off by more than a step,** with no gap and a small `worst_error`. That happens near the ends of the range, or after a mistake that uses up its margin. It's up to about 1.5 steps in base 1.5, and 4 in base 1.2. Use forced codes there.
 - Position 0's true weight isn't measured, since no decision follows it. So a sweep can miss a gap of any width that comes from that weight being too large or too small.
-- A real gap at position 1 or 2 can be reported at a quarter of its width, or less if its weight passes the one above.
-- A gap that's narrower than a step can be missed. So can a wider one, if there's a second gap, if the noise is half a step or more, or if there are only a few hundred references. Values near a missed gap can be off by its width as well as a step.
+- **A real gap at positions 0 to 3 can be shown at any fraction of its width, or missed,** even with no noise. That's likelier if it's narrower than a step, in a low base, if there's a second gap, if the noise is half a step or more, or if there are only a few hundred references. Wrong readings that are within a tolerance can hide one too. Values near a missed gap can be off by its width as well as a step.
+- Noise of several steps on the input can show a wide gap that isn't there.
 
 ## Wrong readings
 One flipped bit or unsettled reference can spoil a fit. To guard against that, give a *tolerance*, which is zero or more, to `from_sweep_within` or `from_forced_codes_within`. They return a `Screened`:
 - `set_aside` lists each wrong reading's `index`, from 0, and its `error`, lowest index first. The error is the reference less the exact sum for the code. Each is further off than the tolerance.
 - `calibration` is just what you'd get by deleting those and calibrating without a tolerance. No reading that it used is further off than the tolerance. If that's so with all the readings, nothing is set aside.
 
-Stray bits, references out of range and indistinguishable weights are judged first, on all the readings. If the remaining readings agree but would be refused, you get that `Refusal`. If no answer is found, the failure is `Inconsistent`, so check the readings or the tolerance. These are separate calls and types so that programs which match every `Refusal`, or take a `Calibration` apart, still build.
+Stray bits, references out of range and indistinguishable weights are judged first, on all the readings. If the remaining readings agree but would be refused, you get that `Refusal`. So you do if a sweep would be refused for a gap with the readings put back that could be that gap's inputs. If no answer is found, the failure is `Inconsistent`, so check the readings or the tolerance. These are separate calls and types so that programs which match every `Refusal`, or take a `Calibration` apart, still build.
 
 **Choose a tolerance** well above the error of any good reading, and below the errors that would do harm. Start at two steps for a sweep, plus five or six times the standard deviation of your noise, or at twice the `worst_error` of a run that you trust. Below base 1.65, allow a sweep five steps. If it's too tight, good readings are listed or the whole set is refused. If it's too loose, wrong ones stay in the fit.
 
 **Its limits:**
-- **A wrong reading that nothing contradicts can't be found.** If one reading alone measures a weight, the fit follows it. If most of a weight's readings are wrong in the same way, the good ones are listed instead. So measure each weight at least three times, and mix up the order so that one burst can't cover them.
+- **A wrong reading that nothing contradicts can't be found.** If one reading alone measures a weight, the fit follows it.
+- **If most of a weight's readings are wrong in the same way, they win,** even when they're under 2% of the whole, and the good ones are listed instead. That can happen in a sweep too, where a weight beside a gap or in a low base may be measured by only a few readings. With forced codes, measure each weight at least three times. Best of all, go through your codes in turn dozens of times. If the code then freezes for up to 2% of the readings, you get the right weights or a refusal.
+- An answer without a tolerance whose worst error is within the tolerance always stands, even if deleting a reading that its final fit leaves out would change it. Such a reading can make a low gap look narrower.
+- A wrong reading that's within the tolerance stays in the fit. It can move the weights by about that much, hide a low gap, or get the readings refused.
 - At most one reading is set aside for every twenty in the final fit. If any is, that fit has to distinguish the weights with any one of its readings taken away, since two that disagree can't say which is right.
-- A sweep doesn't list a reading that it leaves out anyway, whether or not it's wrong. So an input in a wide gap, or past an end of the range, isn't listed. A gap at position 1 or 2 makes good readings further off, and can get a sweep refused as inconsistent until the tolerance covers it.
-- When a low gap makes a sweep fit twice, a wrong reading that only the first fit uses is set aside just when putting it back would change the answer. In a very large sweep, above about 50,000 readings, they can't all be tried, so some may be listed that could have stayed. Those are still further off than the tolerance plus the gap.
-- The search always gives the same answer, but doesn't find every possible one. It's made for thousands of readings with up to 2% wrong, scattered or in a burst. In 11,000 simulated sets with harsh faults, 62 were refused though their good readings alone were fine. Most had wrong codes, and either a low base with decisions at an edge of the margins, or each weight measured alone.
+- A sweep doesn't list a reading that it leaves out anyway, whether or not it's wrong. So an input in a wide gap, or past an end of the range, isn't listed. A gap at position 1 or 2 makes good readings further off. Where a sweep can't tell those from wrong ones, it's refused, for that gap or as inconsistent. A tolerance that covers the gap may then get an answer, if one without a tolerance would.
+- When a low gap makes a sweep fit twice, a wrong reading that only the first fit uses is set aside just when putting it back would change the answer, unless the answer without a tolerance stands. In a very large sweep, above about 50,000 readings, they can't all be tried, so some may be listed that could have stayed. Those are still further off than the tolerance plus the gap.
+- The search always gives the same answer, but doesn't find every possible one. It's made for thousands of readings with up to 2% wrong, scattered or in a burst. Of 32,000 simulated sweeps with harsh faults, whose good readings alone were fine, it refused about 1 in 3,000 from healthy sensors and 1 in 200 from sensors with a gap.
 
 ## Speed
 These are from bench/main.stet, on one core of an x86-64 server.
@@ -102,7 +105,7 @@ These are from bench/main.stet, on one core of an x86-64 server.
 
 A sweep whose repeats could put it over the noise limit has its codes sorted, which takes up to about two seconds for 10 million.
 
-With a tolerance, 10 million readings with 1% wrong take 2 to 12 seconds, depending on the positions and how varied the errors are, and about 300 MB beside the readings. If the search has to start over, as it does before it refuses them, that can be 30 seconds.
+With a tolerance, 10 million readings with 1% wrong take 2 to 12 seconds, depending on the positions and how varied the errors are, and 300 to 400 MB beside the readings. If the search has to start over, as it does before it refuses them, that can be a minute.
 
 ## What's proved
 **Decoding**
@@ -145,7 +148,9 @@ These rules are about the weights that you pass in. Learned weights are proved t
 - **The noise limit.** It's compared with gains that are measured by moving one reading at a time, or in a sweep one code's readings, at up to 14 positions, and by example at 20. Repeating a sweep doesn't help it to pass.
 - **That good readings aren't refused** as `uncertain`, `implausible` or `unmeasured_gap`, and that bad ones are. The signs of a low gap are statistical, so a healthy sensor could be refused, though that's rare.
 - **Which readings a sweep uses,** and how near its weights come to the true ones. Sweeps of simulated sensors decode to within a unit, and find an oversized weight's gap. The tests also sweep noiseless converters in bases from about 1.5 to 2, which decide at the bottom, the middle or the top of their margins. There, a lone gap of over a step at position 1, 2, 3 or 6 is reported, or the sweep is refused. From base 1.65 up, the simulated sensor's mistakes within half of the learned margins leave the exact sum right to a step.
-- **That wrong readings are found.** Simulated sweeps and forced codes get 2% of flipped bits, stuck codes and wrong references, scattered or in a burst, and no good reading is listed. A script runs 10 million readings.
+- **That wrong readings are found.** Simulated sweeps and forced codes get 2% of flipped bits, stuck codes and wrong references, scattered or in a burst, and no good reading is listed. Wrong codes are also tried in low bases, and beside a gap. A script runs 10 million readings.
+- **That a frozen code doesn't win** when codes are forced in turn. It's frozen at random places and codes, where it outnumbers a weight's good readings.
+- **That a tolerance doesn't get a sweep past a refusal for a gap** by listing that gap's inputs. Sweeps with a gap at position 1 or 2 get tolerances just around those inputs' errors.
 - **That a sweep doesn't set aside what it would leave out anyway,** beyond the codes that end in 0000 or 1111. Also when a tolerance gives `uncertain`, `implausible` or `unmeasured_gap`, and when `Inconsistent`.
 - **That noisy forced codes find a gap** at positions 1 to 9, and no other.
 - The message for an empty burst, the limits on weights, the labels, and the conversions to and from floats.

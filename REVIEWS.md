@@ -1,4 +1,5 @@
 # Reviews
+Each review is of the commit that it names. What the two below found has since been fixed, or is among README.md's limits.
 
 ## 2027-01-09, at c62d39c
 I tried the package through callers that aren't committed: about 16,000 sets with up to 2% of wrong readings, about 25,000 sweeps with a gap, healthy sweeps that were noisy, sparse or repeated, readings shuffled and put in another unit, 20,000 averages against a plain sum, README.md's example and the demo. I saw no panic and no wrong decoded value or average. The slowest call took 18 s, for 200,000 readings at 64 positions with a low gap and 2% wrong.
