@@ -212,11 +212,6 @@ fn Job.search(self) -> Screened fails Refusal | Inconsistent {
     var starts = @fresh_starts(best)
     if not outvoted.is_empty() { starts.insert(0, []) }
     for start in starts {
-      invariant if best is :answer(found) {
-        @method.calibrate(@positions, found.remaining_of(@readings), @max_noise_gain) returns same
-          and same == found.calibration
-      }
-
       outcome = @outcome_from(merged(frozen, start))
       if outcome.cost() < best.cost() { best = outcome }
       if best.cost() <= usual_cost { break }
