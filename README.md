@@ -63,7 +63,7 @@ demo/main.stet calibrates a healthy joystick and a faulty one. Build and run it 
 ## Calibrating
 The fit is by least squares, solved exactly in integers and then rounded to `Fixed`. It's refused, with the positions at fault, if other weights would fit just as well, or if a weight's error would be more than `max_noise_gain` times a reading's. That's an optional last argument, and 4 by default. In a sweep, readings with the same code are taken to share one error, since the sensor rounds the same way each time. So it takes new references to meet the limit, and not repeats. The limit is on each weight alone. The offset, or a sum of many weights, can be much further off.
 
-Sweep the whole range, with a few thousand different references. `from_sweep` leaves out those whose last three decisions agree, since the input may have been in a gap or out of range. A gap at position 1 or 2 shows up as larger errors among the codes that end in 01, 10, 011 or 100. It then tries to fit without those, and refuses with `unmeasured_gap` if the weights would still hide the gap. `readings_used` counts the readings in the final fit. Without a tolerance it doesn't look for wrong references, which show only in `worst_error`, and only if the final fit uses them. With only a few dozen references, that can be near zero while the weights are several steps off.
+Sweep the whole range, with a few thousand different references. `from_sweep` leaves out those whose last three decisions agree, since the input may have been in a gap or out of range. A gap at position 1 or 2 shows up as larger errors among the codes that end in 01, 10, 011 or 100. It then tries to fit without those, and refuses with `unmeasured_gap` if the weights would still hide the gap. `readings_used` counts the readings in the final fit. Without a tolerance it doesn't look for wrong references, which show only in `worst_error`, and only if the final fit uses them. With only a few dozen references, the worst error can be near zero while the weights are several steps off.
 
 **A sweep can't settle whether positions 0 to 3 have a gap. Forced codes can.** The sensor's own rounding limits what a sweep learns, and a sensor with a gap at position 1 can give the very same sweep as one without. After a sweep:
 - In base 1.8 the smallest weights come out about a quarter of a step low, and in lower bases up to a step off. So a gap that's narrower than a step may not be real. With 200 references or fewer, a wider one may not be either.
@@ -77,7 +77,7 @@ One flipped bit or unsettled reference can spoil a fit. To guard against that, g
 - `set_aside` lists each wrong reading's `index`, from 0, and its `error`, lowest index first. The error is the reference less the exact sum for the code. Each is further off than the tolerance.
 - `calibration` is just what you'd get by deleting those and calibrating without a tolerance. No reading that it used is further off than the tolerance. If that's so with all the readings, nothing is set aside.
 
-Stray bits, references out of range and indistinguishable weights are judged first, on all the readings. If the remaining readings agree but would be refused, you get that `Refusal`. So you do if a sweep would be refused for a gap with the readings put back that could be that gap's inputs. If no answer is found, the failure is `Inconsistent`, so check the readings or the tolerance. These are separate calls and types so that programs which match every `Refusal`, or take a `Calibration` apart, still build.
+Stray bits, references out of range and indistinguishable weights are judged first, on all the readings. If the remaining readings agree but would be refused, you get that `Refusal`. A sweep is also refused for a gap if it would be once it had back the readings that could be that gap's inputs. If no answer is found, the failure is `Inconsistent`, so check the readings or the tolerance. These are separate calls and types so that programs which match every `Refusal`, or take a `Calibration` apart, still build.
 
 **Choose a tolerance** well above the error of any good reading, and below the errors that would do harm. Start at two steps for a sweep, plus five or six times the standard deviation of your noise, or at twice the `worst_error` of a run that you trust. Below base 1.65, allow a sweep five steps. If it's too tight, good readings are listed or the whole set is refused. If it's too loose, wrong ones stay in the fit.
 
