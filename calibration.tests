@@ -1,7 +1,5 @@
 import random
-import ./samples {
-  Lean, convert, leads_for, plain_sum, random_code, random_weights, units, weights_of, whole_range,
-}
+import ./samples { Lean, plain_sum, random_code, random_weights, sweep_by, units, weights_of }
 import ./weights { max_amount }
 
 fn exact_readings(actual: Weights, codes: [u64]) -> List<Reading> {
@@ -81,9 +79,7 @@ test "a real sweep gives the best fit to its readings outside of the gap, in any
     [1.0, 1.8, if is_faulty { 5.5 } else { 3.24 }, 5.83, 10.5, 18.9, 34.0],
     offset: -30.0,
   )
-  leads = leads_for(actual, Lean.bottom)
-  var readings = whole_range(actual, 800)
-    .map(reference => Reading { code: convert(actual, leads, reference), reference })
+  var readings = sweep_by(actual, :bottom, 800)
   var rng = random.new(1)
   rng.shuffle(edit readings)
 
@@ -361,9 +357,7 @@ fn uncertain_in(positions: Int, readings: [Reading], limit: NoiseGain) -> List<P
 test "a sweep is no surer for being repeated, even if its references drift a little" (seed: Int) {
   var rng = random.new(seed)
   actual = weights_of(List.filled_by(4 + rng.below(12), i => 1.8.powi(i) + 0.1 * rng.float()))
-  leads = leads_for(actual, Lean.all[rng.below(3)])
-  once = whole_range(actual, 20 + rng.below(80))
-    .map(reference => Reading { code: convert(actual, leads, reference), reference })
+  once = sweep_by(actual, Lean.all[rng.below(3)], 20 + rng.below(80))
 
   var repeated = List<Reading>()
   for _ in 0..2 + rng.below(50) { repeated.extend(once) }
@@ -430,10 +424,7 @@ test "a sweep is refused if a low weight is over an eighth above the next, with 
 }
 
 test "a sweep's second fit keeps to the noise limit too" {
-  actual = weights_of([1.0, 1.8, 5.5, 5.83, 10.5, 18.9, 34.0])
-  leads = leads_for(actual, Lean.bottom)
-  swept = whole_range(actual, 800)
-    .map(reference => Reading { code: convert(actual, leads, reference), reference })
+  swept = sweep_by(weights_of([1.0, 1.8, 5.5, 5.83, 10.5, 18.9, 34.0]), :bottom, 800)
 
   // Only the second fit needs a run of three, and it gets just one. Its gain is over 1.1, and the
   // first fit's is under 0.7.

@@ -2,12 +2,22 @@
 
 import random
 import ./fixed { Fixed }
+import ./readings { Reading }
+import ./sensor { Sensor }
 import ./weights { Weights }
 
 pub fn units(amount: F64) -> Fixed { Fixed.from_float(amount) else panic("a sample is in range") }
 
 pub fn weights_of(amounts: [F64], offset: F64 = 0.0) -> Weights {
   Weights.new(amounts.map(amount => units(amount)), units(offset))
+}
+
+pub fn powers(base: F64, count: Int) -> List<F64> { List.filled_by(count, i => base.powi(i)) }
+
+// These weights, whose step is 1, with one of them raised to leave a gap of this width.
+pub fn with_gap(take amounts: List<F64>, position: Int, width: F64) -> Weights {
+  amounts[position] = amounts[..position].sum() + 1.0 + width
+  weights_of(amounts)
 }
 
 // Weights in no order, each of which uses all of its fraction bits, and is at most 2^bits when raw.
@@ -45,12 +55,32 @@ pub fn convert(actual: Weights, leads: [Int], input: Fixed) -> u64 {
 // Where in each margin a converter decides. At `bottom`, it keeps a weight whenever that fits.
 pub type Lean = bottom | middle | top
 
-pub fn leads_for(actual: Weights, lean: Lean) -> List<Int> {
-  actual.margins().map(margin => margin.raw * Int(lean) / 2)
-}
-
 // Evenly spaced inputs over the whole range.
 pub fn whole_range(actual: Weights, count: Int) -> List<Fixed> {
   span = actual.list().sum(weight => weight.raw) + actual.step().raw
   List.filled_by(count, i => Fixed { raw: actual.offset().raw + Int(i128(span) * i / count) })
+}
+
+// Inputs that are `spacing` apart, from 0 up.
+pub fn spaced(count: Int, spacing: F64) -> List<Fixed> {
+  List.filled_by(count, i => units(spacing * F64(i)))
+}
+
+// What `convert` gives for each of these references.
+pub fn sweep_at(actual: Weights, lean: Lean, references: [Fixed]) -> List<Reading> {
+  leads = actual.margins().map(margin => margin.raw * Int(lean) / 2)
+  references.map(reference => Reading { code: convert(actual, leads, reference), reference })
+}
+
+pub fn sweep_by(actual: Weights, lean: Lean, count: Int) -> List<Reading> {
+  sweep_at(actual, lean, whole_range(actual, count))
+}
+
+// A simulated sensor with no mismatch or noise.
+pub fn ideal(actual: Weights) -> Sensor { Sensor.new(actual, 0.0, units(0.0), seed: 0) }
+
+// Sweeps such a sensor from 0 up to `top`.
+pub fn ideal_sweep(actual: Weights, top: F64, count: Size) -> List<Reading> {
+  var device = ideal(actual)
+  device.sweep(units(0.0), units(top), count)
 }

@@ -1,7 +1,5 @@
 import ./fixed { one }
-import ./samples { plain_sum, units, weights_of }
-
-fn ideal(weights: Weights) -> Sensor { Sensor.new(weights, 0.0, units(0.0), seed: 0) }
+import ./samples { ideal, plain_sum, units, weights_of }
 
 // Measures with one comparison off by `error`, and returns how far the code falls short.
 fn shortfall(weights: Weights, input: Fixed, position: Int, error: Int) -> Int {

@@ -2,7 +2,8 @@
 
 import random
 import ./samples {
-  Lean, convert, leads_for, plain_sum, random_code, units, weights_of, whole_range,
+  Lean, convert, ideal, plain_sum, powers, random_code, sweep_by, units, weights_of, whole_range,
+  with_gap,
 }
 
 // Sweeps the sensor's range, and a twentieth more at each end.
@@ -64,27 +65,13 @@ test "a sweep that's too sparse is still refused when it's run a hundred times" 
   expect Calibration.from_sweep(14, readings) fails :uncertain(_)
 }
 
-fn sweep_by(actual: Weights, lean: Lean, count: Int) -> List<Reading> {
-  leads = leads_for(actual, lean)
-  whole_range(actual, count)
-    .map(reference => Reading { code: convert(actual, leads, reference), reference })
-}
-
 // The powers of `base` that span about a thousand steps of one unit.
-fn powers(base: F64) -> List<F64> {
-  List.filled_by(20, i => base.powi(i)).filter(weight => weight < 1000.0 * (1.0 - 1.0 / base))
-}
-
-fn with_gap(base: F64, position: Int, width: F64) -> Weights {
-  var amounts = powers(base)
-  amounts[position] = amounts[..position].sum() + 1.0 + width
-  weights_of(amounts)
+fn thousand_steps(base: F64) -> List<F64> {
+  powers(base, 20).filter(weight => weight < 1000.0 * (1.0 - 1.0 / base))
 }
 
 test "a gap at position 2 isn't hidden by a converter that keeps whatever fits" {
-  var amounts = List.filled_by(14, i => 1.8.powi(i))
-  amounts[2] = 5.5
-  actual = weights_of(amounts)
+  actual = with_gap(powers(1.8, 14), 2, 1.7)
   learned = Calibration.from_sweep(14, sweep_by(actual, :bottom, 5000)).weights
   wide_gaps = learned.gaps().filter(gap => gap.width > learned.step())
   expect wide_gaps.map(gap => Int(gap.position)) == [2]
@@ -95,7 +82,7 @@ test "a gap at position 2 isn't hidden by a converter that keeps whatever fits" 
 test "a sweep never passes over a lone gap of more than a step, wherever the converter decides" {
   set_time_limit(120s)
   position = each(1, 2, 3, 6)
-  actual = with_gap(each(1.5, 1.65, 1.8, 1.95), position, each(1.2, 1.7, 3.0))
+  actual = with_gap(thousand_steps(each(1.5, 1.65, 1.8, 1.95)), position, each(1.2, 1.7, 3.0))
   readings = sweep_by(actual, each(Lean.all), 1500)
   found = Calibration.from_sweep(actual.positions(), readings) catch refusal {
     expect position <= 3 and refusal is :unmeasured_gap(_) | :indistinguishable(_)
@@ -107,7 +94,7 @@ test "a sweep never passes over a lone gap of more than a step, wherever the con
 
 test "a gap at position 2 is reported, and not refused, while the weights still rise" {
   (base, width) = each((1.8, 1.2), (1.8, 1.7), (1.95, 1.2), (1.95, 1.7), (1.95, 3.0))
-  actual = with_gap(base, 2, width)
+  actual = with_gap(thousand_steps(base), 2, width)
   lean = each(Lean.all)
   learned = Calibration.from_sweep(actual.positions(), sweep_by(actual, lean, 1500)).weights
   reported = -learned.margins()[2].to_float()
@@ -122,14 +109,14 @@ test "a gap at position 2 is reported, and not refused, while the weights still 
 
 test "a sweep is refused if it shows a gap that it can't measure" {
   // The readings that end in 01 are in the gap, and no others keep position 0.
-  lopsided = with_gap(1.95, 1, 1.7)
+  lopsided = with_gap(thousand_steps(1.95), 1, 1.7)
   expect Calibration.from_sweep(
     lopsided.positions(),
     sweep_by(lopsided, :bottom, 1500),
   ) fails :unmeasured_gap(1)
 
   // Position 2 is so far above position 3 that a fit finds 2.3, 3.1 and 6.6, and no gap.
-  overshot = with_gap(1.52, 2, 2.1)
+  overshot = with_gap(thousand_steps(1.52), 2, 2.1)
   expect Calibration.from_sweep(
     overshot.positions(),
     sweep_by(overshot, :middle, 1500),
@@ -137,14 +124,14 @@ test "a sweep is refused if it shows a gap that it can't measure" {
 }
 
 test "a healthy converter isn't refused and shows no gap of a step, wherever it decides" {
-  actual = weights_of(powers(each(1.47, 1.55, 1.65, 1.8, 1.95, 2.0)))
+  actual = weights_of(thousand_steps(each(1.47, 1.55, 1.65, 1.8, 1.95, 2.0)))
   readings = sweep_by(actual, each(Lean.all), each(300, 1500))
   learned = Calibration.from_sweep(actual.positions(), readings).weights
   expect learned.gaps().all(gap => gap.width < learned.step())
 }
 
 test "one wrong reference shows in the worst error, and doesn't pass for a gap" {
-  actual = weights_of(powers(1.8))
+  actual = weights_of(thousand_steps(1.8))
   var readings = sweep_by(actual, :middle, 3000)
   ending = each(u64(0b001), 0b010, 0b011, 0b100)
   wrong = readings.find_where(reading => reading.code & 7 == ending) else panic("all four occur")
@@ -168,7 +155,7 @@ test "a sensor with a gap at position 1 can give the very same sweep as one with
 
 test "forced codes find a gap at any position, and no other" {
   position = each(1..10)
-  actual = with_gap(1.8, position, each(0.1, 1.7, 40.0))
+  actual = with_gap(thousand_steps(1.8), position, each(0.1, 1.7, 40.0))
   var rng = random.new(position)
   readings = List.filled_by(2000, _ => {
     code = random_code(actual.positions(), edit rng)
@@ -183,11 +170,11 @@ test "forced codes find a gap at any position, and no other" {
 
 // This is rule 5 as a user meets it, with margins and values that come only from learned weights.
 test "mistakes within half of the learned margins leave a decoded value right to a step" {
-  actual = weights_of(powers(each(1.65, 1.8, 1.95)))
+  actual = weights_of(thousand_steps(each(1.65, 1.8, 1.95)))
   learned =
     Calibration.from_sweep(actual.positions(), sweep_by(actual, each(Lean.all), 1500)).weights
   decoder = Decoder.new(learned)
-  device = Sensor.new(actual, 0.0, units(0.0), seed: 0)
+  device = ideal(actual)
   halves = learned.margins().map(margin => max(margin.raw, 0) / 2)
   var rng = random.new(1), worst = 0
   for input in whole_range(actual, 700) {
@@ -203,7 +190,7 @@ test "mistakes within half of the learned margins leave a decoded value right to
 test "a gap that a sweep misses adds no more than its own width to the error" {
   set_time_limit(120s)
   width = each(0.1, 0.3, 0.6, 0.9)
-  actual = with_gap(each(1.65, 1.8, 1.95), each(1, 2, 3), width)
+  actual = with_gap(thousand_steps(each(1.65, 1.8, 1.95)), each(1, 2, 3), width)
   readings = sweep_by(actual, each(Lean.all), 1500)
   found = Calibration.from_sweep(actual.positions(), readings) catch refusal {
     expect refusal is :unmeasured_gap(_) | :indistinguishable(_)
@@ -218,7 +205,7 @@ test "a gap that a sweep misses adds no more than its own width to the error" {
 
 // A sweep places the small weights too low, and their errors add up in a code that ends in a run.
 test "in a low base, a sweep is right to a step except at the ends, and forced codes everywhere" {
-  actual = weights_of(powers(each(1.2, 1.3, 1.4, 1.5)))
+  actual = weights_of(thousand_steps(each(1.2, 1.3, 1.4, 1.5)))
   readings = sweep_by(actual, :middle, 3000)
   swept = Calibration.from_sweep(actual.positions(), readings).weights
   expect furthest_off(swept, readings[150..2850]) <= 1.0
@@ -243,7 +230,7 @@ fn furthest_off(learned: Weights, readings: [Reading]) -> F64 {
 
 // No decision follows position 0, so a sweep sees where that position decides and nothing else.
 test "a sweep can't see that weight 0 is oversized, and forced codes can" {
-  actual = weights_of([7.0] + powers(1.8)[1..])
+  actual = weights_of([7.0] + thousand_steps(1.8)[1..])
   expect actual.gaps().map(gap => Int(gap.position)) == [0]
 
   readings = sweep_by(actual, :middle, 1500)

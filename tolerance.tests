@@ -1,6 +1,7 @@
 import random
 import ./samples {
-  Lean, convert, leads_for, plain_sum, random_code, random_weights, units, weights_of, whole_range,
+  Lean, ideal_sweep, plain_sum, powers, random_code, random_weights, spaced, sweep_at, sweep_by,
+  units, weights_of, with_gap,
 }
 import ./sensor { Sensor }
 import ./weights { max_amount }
@@ -115,8 +116,7 @@ test "readings that don't agree are inconsistent, whatever else is wrong with th
 fn ramp(position: Int = 0, scale: F64 = 1.0) -> List<Reading> {
   var amounts = Weights.geometric(14, units(1.8)).list()
   amounts[position] = units(amounts[position].to_float() * scale)
-  var device = Sensor.new(Weights.new(amounts), 0.0, units(0.0), seed: 0)
-  device.sweep(units(0.0), units(5000.0), 5000)
+  ideal_sweep(Weights.new(amounts), 5000.0, 5000)
 }
 
 fn flipped(take readings: List<Reading>) -> List<Reading> {
@@ -178,12 +178,7 @@ test "setting readings aside doesn't hide a low gap" {
 
 // Sweeps a converter that keeps whatever fits, in base 1.95 with a gap at one position.
 fn lopsided_sweep(position: Int, width: F64, count: Int, lean: Lean = :bottom) -> List<Reading> {
-  var amounts = List.filled_by(10, i => 1.95.powi(i))
-  amounts[position] = amounts[..position].sum() + 1.0 + width
-  actual = weights_of(amounts)
-  leads = leads_for(actual, lean)
-  whole_range(actual, count)
-    .map(reference => Reading { code: convert(actual, leads, reference), reference })
+  sweep_by(with_gap(powers(1.95, 10), position, width), lean, count)
 }
 
 test "a gap that a sweep can't measure is still refused once the wrong readings are gone" {
@@ -261,13 +256,8 @@ test "no reading that's set aside would have been left out anyway" {
 
 test "an input in a low gap isn't called wrong, even where the sweep would fit it" {
   // In so low a base, earlier decisions avoid the gap everywhere but at one end of the range.
-  var amounts = List.filled_by(13, i => 1.5.powi(i))
   position = each(1, 2)
-  amounts[position] = amounts[..position].sum() + 4.0
-  actual = weights_of(amounts)
-  leads = leads_for(actual, each(Lean.bottom, :top))
-  readings = whole_range(actual, 4500)
-    .map(reference => Reading { code: convert(actual, leads, reference), reference })
+  readings = sweep_by(with_gap(powers(1.5, 13), position, 3.0), each(Lean.bottom, :top), 4500)
   expect Calibration.from_sweep_within(13, readings, units(2.0)) fails Inconsistent {}
 
   found = Calibration.from_sweep_within(
@@ -278,17 +268,9 @@ test "an input in a low gap isn't called wrong, even where the sweep would fit i
   expect found.set_aside.size == 1 and found.gap_at(position) > 1.0
 }
 
-// Sweeps a converter that keeps whatever fits, from 0 up.
-fn plain_sweep(actual: Weights, count: Int, spacing: F64) -> List<Reading> {
-  List.filled_by(count, i => {
-    reference = units(spacing * F64(i))
-    Reading { code: convert(actual, leads_for(actual, :bottom), reference), reference }
-  })
-}
-
 test "the advised tolerance doesn't list a gap's inputs to get a sweep past its refusal" {
   actual = weights_of([1.0, 1.7, 6.7, 10.0, 17.0, 29.0, 49.0, 83.0, 142.0, 241.0])
-  readings = plain_sweep(actual, 5800, spacing: 0.1)
+  readings = sweep_at(actual, :bottom, spaced(5800, 0.1))
   expect Calibration.from_sweep(10, readings) fails :unmeasured_gap(2)
   expect Calibration.from_sweep_within(10, readings, units(each(2.0, 3.0))) fails :unmeasured_gap(2)
 }
@@ -297,14 +279,10 @@ test "a tolerance that's near a gap's errors neither lists its inputs nor lifts 
   set_time_limit(120s)
   var rng = random.new(each(0..100))
   position = 1 + rng.below(2)
-  base = 1.7 + 0.25 * rng.float()
-  var amounts = List.filled_by(10, i => base.powi(i))
-  amounts[position] = amounts[..position].sum() + 3.5 + 2.5 * rng.float()
+  var amounts = powers(1.7 + 0.25 * rng.float(), 10)
   for i in position + 1..10 { amounts[i] *= 1.5 }
-  actual = weights_of(amounts)
-  leads = leads_for(actual, Lean.all[rng.below(3)])
-  clean = whole_range(actual, 1500)
-    .map(reference => Reading { code: convert(actual, leads, reference), reference })
+  actual = with_gap(amounts, position, 2.5 + 2.5 * rng.float())
+  clean = sweep_by(actual, Lean.all[rng.below(3)], 1500)
 
   var readings = copy clean
   wrong = rng.sample(List.filled_by(1500, i => i), 10 * rng.below(2))
@@ -327,14 +305,9 @@ test "a tolerance that's near a gap's errors neither lists its inputs nor lifts 
   }
 }
 
-fn swept_by_sensor(actual: Weights, top: F64, count: Size) -> List<Reading> {
-  var device = Sensor.new(actual, 0.0, units(0.0), seed: 0)
-  device.sweep(units(0.0), units(top), count)
-}
-
 test "a flipped bit that gets a sweep refused for an unmeasured gap is set aside" {
   actual = weights_of([1.0, 1.8, 5.8, 5.8, 10.5, 19.0, 34.0, 61.0, 110.0, 198.0, 357.0, 643.0])
-  var readings = swept_by_sensor(actual, 1425.0, 5700)
+  var readings = ideal_sweep(actual, 1425.0, 5700)
   readings[600].code ^= 1 << 11
   expect Calibration.from_sweep(12, readings) fails :unmeasured_gap(2)
 
@@ -366,12 +339,8 @@ test "one wrong reading doesn't get a sweep with a low gap refused" {
   var rng = random.new(each(0..100))
   position = 1 + rng.below(3)
   base = 1.55 + 0.4 * rng.float()
-  var amounts = List.filled_by(11, i => base.powi(i))
-  amounts[position] = amounts[..position].sum() + 2.0 + 4.0 * rng.float()
-  actual = weights_of(amounts)
-  leads = leads_for(actual, Lean.all[rng.below(3)])
-  clean = whole_range(actual, 1500)
-    .map(reference => Reading { code: convert(actual, leads, reference), reference })
+  actual = with_gap(powers(base, 11), position, 1.0 + 4.0 * rng.float())
+  clean = sweep_by(actual, Lean.all[rng.below(3)], 1500)
 
   for _ in 0..6 {
     var readings = copy clean
@@ -382,7 +351,7 @@ test "one wrong reading doesn't get a sweep with a low gap refused" {
 }
 
 test "a burst of stuck codes is set aside from a sweep in a low base" {
-  var readings = plain_sweep(Weights.geometric(18, units(1.5)), 5000, spacing: 0.591)
+  var readings = sweep_at(Weights.geometric(18, units(1.5)), :bottom, spaced(5000, 0.591))
   stuck = List.filled_by(100, i => 4000 + i)
   for index in stuck { readings[index].code = 158_995 }
 
@@ -409,9 +378,7 @@ test "2% of wrong codes are set aside from a sweep in a low base, wherever it de
   set_time_limit(120s)
   var rng = random.new(each(0..60))
   actual = Weights.geometric(16, units(1.47 + 0.04 * rng.float()))
-  leads = leads_for(actual, Lean.all[rng.below(3)])
-  var readings = whole_range(actual, 2500)
-    .map(reference => Reading { code: convert(actual, leads, reference), reference })
+  var readings = sweep_by(actual, Lean.all[rng.below(3)], 2500)
 
   wrong = two_percent_of(2500, is_burst: rng.chance(0.5), edit rng)
   fault = [Fault.stuck, :stuck, :garbled, :one_bit_flips, :any_bit_flips][rng.below(5)]
@@ -424,9 +391,9 @@ test "flips of an oversized weight's bit don't get a sweep refused as implausibl
   var rng = random.new(each(0..100))
   position = 3 + rng.below(3)
   base = 1.6 + 0.25 * rng.float()
-  var amounts = List.filled_by(13, i => base.powi(i))
+  var amounts = powers(base, 13)
   amounts[position] *= 1.6 + 0.6 * rng.float()
-  var readings = swept_by_sensor(weights_of(amounts), amounts.sum(), 2500)
+  var readings = ideal_sweep(weights_of(amounts), amounts.sum(), 2500)
   wrong = two_percent_of(2500, is_burst: rng.chance(0.5), edit rng)
   for index in wrong { readings[index].code ^= u64(1) << position }
   expect_found_as_by_hand(13, readings, wrong, units(2.0))
@@ -490,7 +457,7 @@ test "a few frozen readings that happen to agree don't outvote a weight's fifty 
 fn uneven_codes(edit rng: random.Rng) -> (Weights, List<u64>) {
   lower = 4 + rng.below(4)
   top = [1e3, 1e6].map(size => size * (1.0 + rng.float()))
-  actual = weights_of(List.filled_by(lower, i => 1.8.powi(i)) + top, offset: 100.0 * rng.float())
+  actual = weights_of(powers(1.8, lower) + top, offset: 100.0 * rng.float())
   others = List.filled_by(30 + rng.below(60), _ => random_code(lower, edit rng))
   (actual, each_alone(lower + 2) + others)
 }
