@@ -1,10 +1,9 @@
 import random
-import ./samples { Lean, plain_sum, random_code, random_weights, sweep_by, units, weights_of }
-import ./weights { max_amount }
-
-fn exact_readings(actual: Weights, codes: [u64]) -> List<Reading> {
-  codes.map(code => Reading { code, reference: plain_sum(actual, code) })
+import ./answers { Source, calibrate }
+import ./samples {
+  Lean, exact_readings, plain_sum, random_code, random_weights, sweep_by, units, weights_of,
 }
+import ./weights { max_amount }
 
 fn readings_of(pairs: [(u64, F64)]) -> List<Reading> {
   pairs.map(((code, reference)) => Reading { code, reference: units(reference) })
@@ -177,25 +176,16 @@ fn flawed_codes(positions: Int, flaw: Flaw, edit rng: random.Rng) -> List<u64> {
   })
 }
 
-fn calibrate(is_sweep: Bool, positions: Int, readings: [Reading], limit: NoiseGain) -> Calibration {
-  if is_sweep {
-    Calibration.from_sweep(positions, readings, limit)
-  } else {
-    Calibration.from_forced_codes(positions, readings, limit)
-  }
+fn used_by(source: Source, readings: [Reading]) -> List<Reading> {
+  if source is :sweep { without_endings(readings, 7, [0, 7]) } else { copy readings }
 }
 
-fn used_by(is_sweep: Bool, readings: [Reading]) -> List<Reading> {
-  if is_sweep { without_endings(readings, 7, [0, 7]) } else { copy readings }
-}
-
-fn expect_right_refusal(is_sweep: Bool, positions: Int, flaw: Flaw, seed: Int) {
+fn expect_right_refusal(source: Source, positions: Int, flaw: Flaw, seed: Int) {
   var rng = random.new(seed)
   actual = random_weights(positions, 49, edit rng)
   readings = exact_readings(actual, flawed_codes(positions, flaw, edit rng))
-  hidden =
-    hidden_by_elimination(positions, used_by(is_sweep, readings).map(reading => reading.code))
-  found = calibrate(is_sweep, positions, readings, F64.infinity()) catch :indistinguishable(named) {
+  hidden = hidden_by_elimination(positions, used_by(source, readings).map(reading => reading.code))
+  found = calibrate(source, positions, readings, F64.infinity()) catch :indistinguishable(named) {
     expect not hidden.is_empty() and named.map(position => Int(position)) == hidden
     return
   }
@@ -205,16 +195,16 @@ fn expect_right_refusal(is_sweep: Bool, positions: Int, flaw: Flaw, seed: Int) {
 
 test "a refusal names just the positions that elimination can't find" (
   flaw: Flaw,
-  is_sweep: Bool,
+  source: Source,
   seed: Int,
 ) {
-  expect_right_refusal(is_sweep, 3 + seed.floor_mod(12), flaw, seed)
+  expect_right_refusal(source, 3 + seed.floor_mod(12), flaw, seed)
 }
 
 test "the same goes for the widest codes" {
   set_time_limit(120s)
-  (is_sweep, positions) = each((false, 33), (true, 40), (false, 64))
-  expect_right_refusal(is_sweep, positions, each(Flaw.all), seed: positions)
+  (source, positions) = each((Source.forced_codes, 33), (:sweep, 40), (:forced_codes, 64))
+  expect_right_refusal(source, positions, each(Flaw.all), seed: positions)
 }
 
 test "many readings don't help if two positions always agree, but one more can" {
@@ -291,15 +281,17 @@ test "measuring each weight alone has a noise gain of the square root of two" {
 
 // Measures each weight's noise gain from its meaning: make one error at a time, and add up the
 // squares of how far the weight follows. In a sweep, one error moves every reading of a code.
-fn gains_by_nudging(is_sweep: Bool, positions: Int, readings: [Reading]) -> List<F64> {
+fn gains_by_nudging(source: Source, positions: Int, readings: [Reading]) -> List<F64> {
   nudge = units(1000.0).raw
   at_rest = Calibration.from_forced_codes(positions, readings, F64.infinity()).weights.list()
   var squares = List.filled(positions, 0.0)
   for i, first in readings {
-    if is_sweep and readings[..i].any(earlier => earlier.code == first.code) { continue }
+    if source is :sweep and readings[..i].any(earlier => earlier.code == first.code) { continue }
     var nudged = copy readings
     for j, edit reading in nudged {
-      if j == i or is_sweep and reading.code == first.code { reading.reference.raw += nudge }
+      if j == i or source is :sweep and reading.code == first.code {
+        reading.reference.raw += nudge
+      }
     }
 
     moved = Calibration.from_forced_codes(positions, nudged, F64.infinity()).weights.list()
@@ -313,7 +305,7 @@ fn gains_by_nudging(is_sweep: Bool, positions: Int, readings: [Reading]) -> List
 
 test "the noise limit refuses just the weights that a reading's error would move too far" {
   set_time_limit(120s)
-  is_sweep = each(false, true)
+  source = each(Source.all)
   positions = each(3, 5, 9, 14)
   var rng = random.new(each(1, 2, 3))
   actual = weights_of(List.filled(positions, 1_000_000.0))
@@ -322,7 +314,7 @@ test "the noise limit refuses just the weights that a reading's error would move
   var codes = List<u64>()
   while not hidden_by_elimination(positions, codes).is_empty() {
     code = random_code(positions, edit rng)
-    if not is_sweep or 0 < code & 7 < 7 { codes.push(code) }
+    if source is :forced_codes or 0 < code & 7 < 7 { codes.push(code) }
   }
 
   // A few codes come up many times, as they do where a joystick rests.
@@ -331,12 +323,12 @@ test "the noise limit refuses just the weights that a reading's error would move
   }
 
   // A sweep leaves these out, so they mustn't make it any surer.
-  if is_sweep { codes.extend([0, 7, 0, 7]) }
+  if source is :sweep { codes.extend([0, 7, 0, 7]) }
   readings = exact_readings(actual, codes)
-  gains = gains_by_nudging(is_sweep, positions, used_by(is_sweep, readings))
+  gains = gains_by_nudging(source, positions, used_by(source, readings))
   for limit in gains.flat_map(gain => [gain * 0.9999, gain * 1.0001]) {
     too_noisy = List.filled_by(positions, i => i).filter(i => gains[i] > limit)
-    found = calibrate(is_sweep, positions, readings, limit) catch :uncertain(named) {
+    found = calibrate(source, positions, readings, limit) catch :uncertain(named) {
       expect not too_noisy.is_empty() and named.map(position => Int(position)) == too_noisy
       continue
     }

@@ -38,6 +38,25 @@ pub fn plain_sum(weights: Weights, code: u64) -> Fixed {
   Fixed { raw: sum }
 }
 
+pub fn exact_readings(actual: Weights, codes: [u64]) -> List<Reading> {
+  codes.map(code => Reading { code, reference: plain_sum(actual, code) })
+}
+
+// Code 0, and then each weight alone.
+pub fn each_alone(positions: Int) -> List<u64> {
+  [u64(0)] + List.filled_by(positions, position => u64(1) << position)
+}
+
+// Exact readings that go through the codes in turn, `rounds` times.
+pub fn in_turn(actual: Weights, codes: [u64], rounds: Int) -> List<Reading> {
+  exact_readings(actual, List.filled_by(rounds * codes.size, i => codes[i % codes.size]))
+}
+
+// Exact readings that stay at each code for `repeats` readings.
+pub fn in_blocks(actual: Weights, codes: [u64], repeats: Int) -> List<Reading> {
+  exact_readings(actual, List.filled_by(repeats * codes.size, i => codes[i / repeats]))
+}
+
 // A noiseless converter that shares no code with `Sensor`. It keeps a weight if what's left of the
 // input is above it by at least that position's `leads`.
 pub fn convert(actual: Weights, leads: [Int], input: Fixed) -> u64 {

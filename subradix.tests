@@ -2,8 +2,8 @@
 
 import random
 import ./samples {
-  Lean, convert, ideal, plain_sum, powers, random_code, sweep_by, units, weights_of, whole_range,
-  with_gap,
+  Lean, convert, exact_readings, ideal, plain_sum, powers, random_code, sweep_by, units, weights_of,
+  whole_range, with_gap,
 }
 
 // Sweeps the sensor's range, and a twentieth more at each end.
@@ -153,16 +153,20 @@ test "a sensor with a gap at position 1 can give the very same sweep as one with
   }
 }
 
-test "forced codes find a gap at any position, and no other" {
-  position = each(1..10)
-  actual = with_gap(thousand_steps(1.8), position, each(0.1, 1.7, 40.0))
-  var rng = random.new(position)
-  readings = List.filled_by(2000, _ => {
+// Forces random codes, and measures each level to within a tenth of a unit.
+fn noisy_levels(actual: Weights, seed: Int) -> List<Reading> {
+  var rng = random.new(seed)
+  List.filled_by(2000, _ => {
     code = random_code(actual.positions(), edit rng)
     noise = units(0.2 * rng.float() - 0.1)
     Reading { code, reference: Fixed { raw: plain_sum(actual, code).raw + noise.raw } }
   })
+}
 
+test "forced codes find a gap at any position, and no other" {
+  position = each(1..10)
+  actual = with_gap(thousand_steps(1.8), position, each(0.1, 1.7, 40.0))
+  readings = noisy_levels(actual, seed: position)
   found = Calibration.from_forced_codes(actual.positions(), readings).weights.gaps()
   expect found.map(gap => gap.position) == [position]
   expect (found[0].width.to_float() - actual.gaps()[0].width.to_float()).abs() < 0.05
@@ -211,13 +215,7 @@ test "in a low base, a sweep is right to a step except at the ends, and forced c
   expect furthest_off(swept, readings[150..2850]) <= 1.0
   expect 1.0 < furthest_off(swept, readings) < 3.5
 
-  var rng = random.new(1)
-  levels = List.filled_by(2000, _ => {
-    code = random_code(actual.positions(), edit rng)
-    noise = units(0.2 * rng.float() - 0.1)
-    Reading { code, reference: Fixed { raw: plain_sum(actual, code).raw + noise.raw } }
-  })
-
+  levels = noisy_levels(actual, seed: 1)
   forced = Calibration.from_forced_codes(actual.positions(), levels).weights
   expect furthest_off(forced, readings) < 1.05
 }
@@ -241,8 +239,7 @@ test "a sweep can't see that weight 0 is oversized, and forced codes can" {
   unsaturated = readings.filter(reading => 0 < reading.code < actual.largest_code())
   expect furthest_off(swept, unsaturated) < 1.0
 
-  levels =
-    readings.map(reading => Reading { ..reading, reference: plain_sum(actual, reading.code) })
+  levels = exact_readings(actual, readings.map(reading => reading.code))
   expect Calibration.from_forced_codes(actual.positions(), levels).weights.gaps() == actual.gaps()
 }
 

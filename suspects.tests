@@ -1,11 +1,9 @@
 import random
 import ./endings { every_ending, short_runs }
-import ./samples { plain_sum, random_code, random_weights, units, weights_of }
-import ./weights { Weights, max_amount }
-
-fn exact_readings(actual: Weights, codes: [u64]) -> List<Reading> {
-  codes.map(code => Reading { code, reference: plain_sum(actual, code) })
+import ./samples {
+  each_alone, exact_readings, in_blocks, random_code, random_weights, units, weights_of,
 }
+import ./weights { Weights, max_amount }
 
 fn indexes(start: Int, count: Int) -> List<Size> { List.filled_by(count, i => Size(start + i)) }
 
@@ -24,7 +22,7 @@ test "wrong readings of every size are found among exact ones" (seed: Int) {
 
 test "a burst is found even if it's nearly half of the readings that measure a weight" {
   actual = Weights.geometric(20, units(1.8))
-  var readings = exact_readings(actual, List.filled_by(2100, i => (u64(1) << (i / 100)) >> 1))
+  var readings = in_blocks(actual, each_alone(20), 100)
   wrong = indexes(each(0, 720), each(1, 30, 42, 49))
   error = units(each(-5000.0, 3.0))
   for index in wrong { readings[index].reference.raw += error.raw }

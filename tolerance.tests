@@ -1,7 +1,8 @@
 import random
+import ./answers { Source, calibrate, calibrate_within }
 import ./samples {
-  Lean, ideal_sweep, plain_sum, powers, random_code, random_weights, spaced, sweep_at, sweep_by,
-  units, weights_of, with_gap,
+  Lean, each_alone, exact_readings, ideal_sweep, in_blocks, in_turn, plain_sum, powers, random_code,
+  random_weights, spaced, sweep_at, sweep_by, units, weights_of, with_gap,
 }
 import ./sensor { Sensor }
 import ./weights { max_amount }
@@ -10,10 +11,7 @@ fn four_weights() -> Weights { weights_of([10.0, 18.0, 32.0, 58.0], offset: 100.
 
 // Exact readings that go round the codes below `codes`, again and again.
 fn cycle(codes: Int, count: Int) -> List<Reading> {
-  List.filled_by(count, i => Reading {
-    code: u64(i % codes),
-    reference: plain_sum(four_weights(), u64(i % codes)),
-  })
+  exact_readings(four_weights(), List.filled_by(count, i => u64(i % codes)))
 }
 
 fn with_reference(take readings: List<Reading>, index: Int, reference: F64) -> List<Reading> {
@@ -414,29 +412,12 @@ test "a stuck code doesn't get the readings of the offset blamed" {
   // it.
   (positions, stuck) = each((14, u64(0x3fff)), (21, 0x1f_ffff), (21, 0b111))
   actual = Weights.geometric(positions, units(1.8))
-  var readings = List.filled_by(150 * (positions + 1), i => {
-    code = (u64(1) << (i / 150)) >> 1
-    Reading { code, reference: plain_sum(actual, code) }
-  })
-
+  var readings = in_blocks(actual, each_alone(positions), 150)
   start = each(150, 1500)
   wrong = List.filled_by(each(3, 45), i => start + i)
   for index in wrong { readings[index].code = stuck }
   found = Calibration.from_forced_codes_within(positions, readings, units(0.5))
   expect found.indexes() == wrong and found.calibration.weights == actual
-}
-
-// Exact readings that go through the codes in turn, `rounds` times.
-fn in_turn(actual: Weights, codes: [u64], rounds: Int) -> List<Reading> {
-  List.filled_by(rounds * codes.size, i => {
-    code = codes[i % codes.size]
-    Reading { code, reference: plain_sum(actual, code) }
-  })
-}
-
-// Code 0, and then each weight alone.
-fn each_alone(positions: Int) -> List<u64> {
-  [u64(0)] + List.filled_by(positions, position => u64(1) << position)
 }
 
 test "a few frozen readings that happen to agree don't outvote a weight's fifty good ones" {
@@ -535,38 +516,19 @@ test "wrong readings outvote a code's good ones only if more of them agree" (see
   expect_right_weights(actual, readings, units(1.0))
 }
 
-fn plain_call(method: Method, positions: Int, readings: [Reading]) -> Calibration {
-  match method {
-    :sweep => Calibration.from_sweep(positions, readings)
-    :forced_codes => Calibration.from_forced_codes(positions, readings)
-  }
-}
-
-fn tolerant_call(
-  method: Method,
-  positions: Int,
-  readings: [Reading],
-  tolerance: Fixed,
-) -> Screened {
-  match method {
-    :sweep => Calibration.from_sweep_within(positions, readings, tolerance)
-    :forced_codes => Calibration.from_forced_codes_within(positions, readings, tolerance)
-  }
-}
-
 // Checks an answer against the rules, by calling without a tolerance and adding up weights.
-fn expect_rules_kept(found: Screened, method: Method, readings: [Reading], tolerance: Fixed) {
+fn expect_rules_kept(found: Screened, source: Source, readings: [Reading], tolerance: Fixed) {
   learned = found.calibration.weights
   listed = found.indexes()
   expect listed.size.all_below(i => i == 0 or listed[i - 1] < listed[i])
-  expect found.calibration == plain_call(method, learned.positions(), deleting(readings, listed))
+  expect found.calibration == calibrate(source, learned.positions(), deleting(readings, listed))
   expect found.calibration.worst_error <= tolerance
   expect 20 * listed.size <= found.calibration.readings_used
   for wrong in found.set_aside {
     reading = readings[wrong.index]
     expect wrong.error.raw == reading.reference.raw - plain_sum(learned, reading.code).raw
     expect wrong.error.raw.abs() > tolerance.raw
-    expect method is :forced_codes or 0 < reading.code & 15 < 15
+    expect source is :forced_codes or 0 < reading.code & 15 < 15
   }
 }
 
@@ -597,7 +559,7 @@ fn spoil(
 }
 
 test "2% of wrong readings are found in ordinary use, scattered or in a burst" (
-  method: Method,
+  source: Source,
   fault: Fault,
   is_burst: Bool,
   seed: Int,
@@ -609,7 +571,7 @@ test "2% of wrong readings are found in ordinary use, scattered or in a burst" (
     Sensor.new(Weights.geometric(positions, units(1.7 + 0.2 * rng.float())), 0.01, units(0.2), seed)
   top = plain_sum(device.weights, device.weights.largest_code()).to_float()
   var readings = device.sweep(units(-0.02 * top), units(1.02 * top), 2000)
-  if method is :forced_codes {
+  if source is :forced_codes {
     for edit reading in readings {
       reading.code = random_code(positions, edit rng)
       reading.reference.raw =
@@ -620,18 +582,18 @@ test "2% of wrong readings are found in ordinary use, scattered or in a burst" (
   wrong = two_percent_of(2000, is_burst, edit rng)
   spoil(edit readings, wrong, fault, positions, edit rng)
 
-  found = tolerant_call(method, positions, readings, units(2.0))
-  expect_rules_kept(found, method, readings, units(2.0))
+  found = calibrate_within(source, positions, readings, units(2.0))
+  expect_rules_kept(found, source, readings, units(2.0))
   expect found.indexes().all(index => wrong.has(index))
   expect positions.all_below(
     i => (found.calibration.weights.list()[i].raw - device.weights.list()[i].raw).abs()
       < units(1.0).raw
   )
-  expect tolerant_call(method, positions, readings, units(2.0)) == found
+  expect calibrate_within(source, positions, readings, units(2.0)) == found
 }
 
 test "small, odd sets of readings get an answer that keeps the rules, or a refusal" (
-  method: Method,
+  source: Source,
   fault: Fault,
   seed: Int,
 ) {
@@ -657,18 +619,18 @@ test "small, odd sets of readings get an answer that keeps the rules, or a refus
     raw: [0, noise / 2, noise, 4 * noise, max_amount, Int.max_value()][rng.below(6)],
   }
 
-  found = tolerant_call(method, positions, readings, tolerance) catch _ {
-    expect (plain_call(method, positions, readings) catch _ { return }).worst_error > tolerance
+  found = calibrate_within(source, positions, readings, tolerance) catch _ {
+    expect (calibrate(source, positions, readings) catch _ { return }).worst_error > tolerance
     return
   }
 
-  expect_rules_kept(found, method, readings, tolerance)
+  expect_rules_kept(found, source, readings, tolerance)
   if found.set_aside.is_empty() { return }
-  expect (plain_call(method, positions, readings).worst_error > tolerance) catch _ { true }
+  expect (calibrate(source, positions, readings).worst_error > tolerance) catch _ { true }
 
   remaining = deleting(readings, found.indexes())
   expect remaining.size.all_below(index => {
-    _ = plain_call(method, positions, deleting(remaining, [index])) catch refusal {
+    _ = calibrate(source, positions, deleting(remaining, [index])) catch refusal {
       return refusal is not :indistinguishable(_)
     }
 
