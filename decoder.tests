@@ -80,6 +80,11 @@ test "a batch stops at its first stray bit, wherever that is and at every width"
   }
 }
 
+test "a batch of no codes succeeds" {
+  var values = List<Int>()
+  expect Decoder.new(weights_of([1.0, 2.0])).decode_into([], edit values) succeeds
+}
+
 fn four_positions(offset: F64 = 100.0) -> Decoder {
   Decoder.new(weights_of([10.0, 18.0, 32.0, 58.0], offset))
 }

@@ -67,6 +67,14 @@ test "a sweep measures evenly spaced references" {
   expect sensor.sweep(units(0.0), units(8.0), 0).is_empty()
 }
 
+test "a sweep may run downward" {
+  var sensor = ideal(weights_of([1.0, 2.0, 4.0]))
+  readings = sensor.sweep(units(8.0), units(0.0), 4)
+  expect readings.map(reading => reading.reference)
+    == [units(8.0), units(6.0), units(4.0), units(2.0)]
+  expect readings.map(reading => reading.code) == [7, 6, 4, 2]
+}
+
 test "a mistake at every position at once is repaired" (seed: Int) {
   var rng = random.new(seed)
   weights = Sensor.new(Weights.geometric(18, units(1.8)), 0.02, units(0.0), seed).weights

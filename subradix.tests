@@ -2,8 +2,8 @@
 
 import random
 import ./samples {
-  Lean, convert, exact_readings, ideal, plain_sum, powers, random_code, sweep_by, units, weights_of,
-  whole_range, with_gap,
+  Lean, convert, each_alone, exact_readings, ideal, plain_sum, powers, random_code, spaced,
+  sweep_at, sweep_by, units, weights_of, whole_range, with_gap,
 }
 
 // Sweeps the sensor's range, and a twentieth more at each end.
@@ -151,6 +151,17 @@ test "a sensor with a gap at position 1 can give the very same sweep as one with
   for reading in sweep_by(gapped, :bottom, 1000) {
     expect convert(gapless, leads, reading.reference) == reading.code
   }
+}
+
+test "a sweep can show a low gap at a small fraction of its width, which forced codes measure" {
+  actual = weights_of([1.0, 1.8, 6.8, 10.5, 19.0, 34.0, 61.0, 110.0, 198.0, 357.0])
+  swept = Calibration.from_sweep(10, sweep_at(actual, :bottom, spaced(6400, 0.125)))
+  gaps = swept.weights.gaps()
+  expect swept.readings_used == 5355 and gaps.map(gap => Int(gap.position)) == [2]
+  expect (gaps[0].width.to_float() - 0.128).abs() < 0.0005
+
+  forced = Calibration.from_forced_codes(10, exact_readings(actual, each_alone(10)))
+  expect forced.weights.gaps() == [Gap { position: 2, width: units(3.0) }]
 }
 
 // Forces random codes, and measures each level to within a tenth of a unit.

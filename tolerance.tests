@@ -303,10 +303,16 @@ test "a tolerance that's near a gap's errors neither lists its inputs nor lifts 
   }
 }
 
-test "a flipped bit that gets a sweep refused for an unmeasured gap is set aside" {
+// The sensor has a gap of 2 at position 2, and reading 600 has its top bit flipped.
+fn gapped_sweep_with_one_flip() -> List<Reading> {
   actual = weights_of([1.0, 1.8, 5.8, 5.8, 10.5, 19.0, 34.0, 61.0, 110.0, 198.0, 357.0, 643.0])
   var readings = ideal_sweep(actual, 1425.0, 5700)
   readings[600].code ^= 1 << 11
+  readings
+}
+
+test "a flipped bit that gets a sweep refused for an unmeasured gap is set aside" {
+  readings = gapped_sweep_with_one_flip()
   expect Calibration.from_sweep(12, readings) fails :unmeasured_gap(2)
 
   found = Calibration.from_sweep_within(12, readings, units(each(2.0, 5.0, 20.0)))
@@ -314,6 +320,27 @@ test "a flipped bit that gets a sweep refused for an unmeasured gap is set aside
   expect found.calibration.readings_used == 5695
   expect (found.calibration.worst_error.to_float() - 1.150).abs() < 0.0005
   expect (found.gap_at(2) - 0.523).abs() < 0.0005
+}
+
+test "reversing a sweep changes a wrong reading's index, and not the calibration" {
+  readings = gapped_sweep_with_one_flip()
+  found = Calibration.from_sweep_within(12, readings.reversed(), units(2.0))
+  expect found.indexes() == [5099]
+  expect found.calibration == Calibration.from_sweep_within(12, readings, units(2.0)).calibration
+}
+
+test "the answer without a tolerance stands, even if a wrong reading makes its gap look narrower" {
+  actual = weights_of([1.0, 1.8, 3.2, 9.0, 16.0, 29.0, 52.0, 94.0, 169.0, 304.0, 547.0, 985.0])
+  readings = with_reference(ideal_sweep(actual, 2200.0, 8800), 6000, 0.0)
+  plain = Calibration.from_sweep_within(12, readings, units(2.0))
+  expect plain == Screened { calibration: Calibration.from_sweep(12, readings), set_aside: [] }
+  expect plain.calibration.readings_used == 7274
+  expect (plain.calibration.worst_error.to_float() - 1.056).abs() < 0.0005
+  expect (plain.gap_at(3) - 0.918).abs() < 0.0005
+
+  tighter = Calibration.from_sweep_within(12, readings, units(1.0))
+  expect tighter.indexes() == [6000] and tighter.calibration.readings_used == 5603
+  expect (tighter.gap_at(3) - 2.401).abs() < 0.0005
 }
 
 // Checks that a tolerance does as well as deleting the wrong readings by hand, if that gives an
@@ -433,6 +460,20 @@ test "a few frozen readings that happen to agree don't outvote a weight's fifty 
     == Calibration { weights: actual, readings_used: 3186, worst_error: units(0.0) }
 }
 
+test "a code that freezes at all ones is set aside, where it would make a weight implausible" {
+  actual = Weights.geometric(30, units(1.8))
+  codes = List.filled_by(30, k => u64(1) << k).flat_map(alone => [alone - 1, alone])
+  var readings = in_turn(actual, codes, 50)
+  frozen = List.filled_by(60, i => 1260 + i)
+  for index in frozen { readings[index].code = actual.largest_code() }
+  expect Calibration.from_forced_codes(30, readings) fails :implausible(_)
+
+  found = Calibration.from_forced_codes_within(30, readings, units(1.0))
+  expect found.indexes() == frozen
+  expect found.calibration
+    == Calibration { weights: actual, readings_used: 2940, worst_error: units(0.0) }
+}
+
 // Many codes measure the lower weights, but one code measures each of the top two. So 2% of the
 // readings can outnumber all of a weight's good ones.
 fn uneven_codes(edit rng: random.Rng) -> (Weights, List<u64>) {
@@ -495,6 +536,20 @@ test "a code that freezes at the same place in many rounds doesn't win either" (
   }
 
   expect_right_weights(actual, readings, units([0.0, 1.0, 10.0, 100.0][rng.below(4)]))
+}
+
+test "most of a weight's readings win if they're wrong in the same way" {
+  labels = Weights.geometric(32, units(1.8))
+  var readings = in_blocks(labels, each_alone(32), 150)
+  for edit reading in readings[3000..3090] { reading.reference.raw += units(500.0).raw }
+
+  found = Calibration.from_forced_codes_within(32, readings, units(2.0))
+  expect found.indexes() == List.filled_by(60, i => 3090 + i)
+  expect found.set_aside.all(wrong => wrong.error == units(-500.0))
+
+  var shifted = labels.list()
+  shifted[19].raw += units(500.0).raw
+  expect found.calibration.weights == Weights.new(shifted)
 }
 
 test "wrong readings outvote a code's good ones only if more of them agree" (seed: Int) {
