@@ -93,7 +93,7 @@ pub fn Calibration.from_sweep(
       and not can_distinguish(endings.short_runs(positions).select(readings), positions))
 
   found = fit_sweep(positions, readings, max_noise_gain)
-  if hidden_gap(found) is some(position) { fail :unmeasured_gap(position) }
+  if found.unmeasured_gap() is some(position) { fail :unmeasured_gap(position) }
   found.calibration
 }
 
@@ -177,20 +177,20 @@ fn Fit.endings_to_retry(self) -> Endings? {
 }
 
 // Looks for signs of a low gap that a sweep's weights don't show.
-fn hidden_gap(found: Fit) -> Position? {
-  learned = found.calibration.weights
+fn Fit.unmeasured_gap(self) -> Position? {
+  learned = @calibration.weights
   margins = learned.margins()
 
   // A fit shows about a quarter of a gap that scatters both of its runs. If only one is scattered,
   // it may show next to nothing, so what it shows has to be unmistakable.
-  too_narrow = if found.scattered.size == 1 { learned.step().raw } else { 0 }
-  for run in found.scattered {
+  too_narrow = if @scattered.size == 1 { learned.step().raw } else { 0 }
+  for run in @scattered {
     if -margins[run.position].raw <= too_narrow { return run.position }
   }
 
   // A weight that's well above the next position's is kept only at the edges of earlier decisions,
   // and a sweep learns those edges in its place. Exact readings can't mislead in that way.
-  if found.calibration.worst_error.raw == 0 { return none }
+  if @calibration.worst_error.raw == 0 { return none }
   amounts = learned.list()
   for position in 1..min(4, amounts.size - 1) {
     overshoots = amounts[position].raw > amounts[position + 1].raw * 9 / 8

@@ -5,9 +5,9 @@
 
 part of calibration
 
-// Returns the position of a gap that the sweep is refused for once it has back each reading that
-// could be good. Setting those aside has then removed the signs of that gap.
-fn Job.gap_hidden_by(self, set_aside: [WrongReading], found: Fit) -> Position? {
+// Fits the sweep again with each reading put back that could be good, since setting those aside may
+// have removed the signs of a gap. It returns none if there's no such reading, or no fit.
+fn Job.fit_with_good_put_back(self, set_aside: [WrongReading], found: Fit) -> Fit? {
   learned = found.calibration.weights
   surely_wrong = set_aside.filter(wrong => {
     position = @position_crossed(wrong, learned) else return true
@@ -16,7 +16,7 @@ fn Job.gap_hidden_by(self, set_aside: [WrongReading], found: Fit) -> Position? {
 
   if surely_wrong.size == set_aside.size { return none }
   remaining = without(@readings, surely_wrong.map(wrong => wrong.index))
-  hidden_gap(@final_fit(remaining) catch _ { return none })
+  @final_fit(remaining) catch _ { none }
 }
 
 // Whether a gap that the weights show could account for one of these readings.

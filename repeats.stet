@@ -8,9 +8,13 @@
 import ./fixed { Fixed }
 import ./readings { Reading }
 
-// Codes that are forced in turn come up dozens of times each. Where they average fewer than this,
-// tallying them would take much memory and show little.
-const min_repeats = 12
+// With fewer readings than this for each code or spell, tallying them would take much memory and
+// show little.
+const min_readings_per_tally = 12
+
+// Codes that are forced in turn come round dozens of times. A spell that comes round fewer times
+// than this is rare, and is taken for a freeze.
+const min_rounds = 12
 
 // If more than one reading in this many stands out, that's the set's pattern and not a fault.
 const readings_per_oddity = 10
@@ -24,7 +28,7 @@ pub fn frozen(readings: [Reading], tolerance: Fixed) -> List<Size> {
   while start < readings.size {
     length = spell_length(readings[start..])
     counts.increment((readings[start].code, length))
-    if counts.size > readings.size / min_repeats { return [] }
+    if counts.size > readings.size / min_readings_per_tally { return [] }
     start += length
   }
 
@@ -33,7 +37,7 @@ pub fn frozen(readings: [Reading], tolerance: Fixed) -> List<Size> {
   while start < readings.size {
     length = spell_length(readings[start..])
     first = readings[start]
-    is_rare = counts[(first.code, length)] < min_repeats
+    is_rare = counts[(first.code, length)] < min_rounds
     for index in start..start + length {
       if is_rare or not can_agree(first.reference.raw, readings[index].reference.raw, tolerance) {
         found.push(index)
@@ -57,7 +61,7 @@ pub fn outvoted(readings: [Reading], tolerance: Fixed) -> List<Size> {
   var by_code = Map<u64, List<Size>>()
   for index, reading in readings {
     by_code.get_or_insert(reading.code, []).push(index)
-    if by_code.size > readings.size / min_repeats { return [] }
+    if by_code.size > readings.size / min_readings_per_tally { return [] }
   }
 
   var found = List<Size>()

@@ -49,11 +49,16 @@ pub fn start_from_order(
   if far_off.size <= search.max_suspects { far_off } else { [] }
 }
 
+// Each start suspects one reading in this many. A search stops at the first start that does well,
+// so 1 in 40 comes first, since it just covers 2% of wrong codes. 1 in 20 covers as many as an
+// answer may set aside. The last two suspect fewer, to spare good codes that are rare too.
+const leverage_divisors = [40, 20, 80, 160]
+
 // A wrong code that's unlike the good ones can pull a fit all the way to itself, so that good
 // readings take the blame. This returns other suspects for `find` to start from, which are the
 // readings that have the most pull on their own sums. Those in `blamed` aren't counted or
 // suspected.
-pub fn fresh_starts(
+pub fn starts_from_leverage(
   positions: PositionCount,
   readings: [Reading],
   used: Endings,
@@ -71,10 +76,9 @@ pub fn fresh_starts(
   var ranked = counted.map(index => (leverage_of(estimates, readings[index].code), index))
   ranked.sort_by(((leverage, _)) => -leverage)
 
-  // The first covers 2% of wrong codes. The smaller ones spare good codes that are rare too.
-  [40, 20, 80, 160]
-    .filter(share => share <= ranked.size)
-    .map(share => ranked[..ranked.size / share].map(((_, index)) => index).sorted())
+  leverage_divisors
+    .filter(divisor => divisor <= ranked.size)
+    .map(divisor => ranked[..ranked.size / divisor].map(((_, index)) => index).sorted())
 }
 
 // Whether the readings in `used` are all within `tolerance` of their best fit, even if no sensor

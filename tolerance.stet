@@ -205,14 +205,14 @@ fn Job.search(self) -> Screened fails Refusal | Inconsistent {
   claim if fails Refusal(refusal) { @may_give(refusal) }
 
   usual_cost = @readings.size / readings_per_usual_fault
-  frozen = @frozen()
+  standing = @standing_suspects()
   outvoted = if @method is :sweep { [] } else { repeats.outvoted(@readings, @tolerance) }
-  var best = @outcome_from(merged(frozen, outvoted))
+  var best = @outcome_from(merged(standing, outvoted))
   if best.cost() > usual_cost {
-    var starts = @fresh_starts(best)
+    var starts = @other_starts(best)
     if not outvoted.is_empty() { starts.insert(0, []) }
     for start in starts {
-      outcome = @outcome_from(merged(frozen, start))
+      outcome = @outcome_from(merged(standing, start))
       if outcome.cost() < best.cost() { best = outcome }
       if best.cost() <= usual_cost { break }
     }
@@ -226,9 +226,9 @@ fn Job.search(self) -> Screened fails Refusal | Inconsistent {
 }
 
 // Returns other suspects to start from, once a search has had this poor outcome.
-fn Job.fresh_starts(self, first: Outcome) -> List<List<Size>> {
+fn Job.other_starts(self, first: Outcome) -> List<List<Size>> {
   used = @first_endings()
-  var starts = suspects.fresh_starts(@positions, @readings, used)
+  var starts = suspects.starts_from_leverage(@positions, @readings, used)
   if @method is not :sweep { return starts }
   starts.insert(0, suspects.start_from_order(@positions, @readings, used, @tolerance))
 
@@ -236,7 +236,7 @@ fn Job.fresh_starts(self, first: Outcome) -> List<List<Size>> {
   // nothing. No sensor's weight does, so the readings that were blamed get their turn.
   if first is :refused(:implausible(_)) {
     blamed = suspects.find(@positions, @readings, used, @tolerance)
-    starts.append(suspects.fresh_starts(@positions, @readings, used, blamed))
+    starts.append(suspects.starts_from_leverage(@positions, @readings, used, blamed))
   }
 
   starts
@@ -244,7 +244,7 @@ fn Job.fresh_starts(self, first: Outcome) -> List<List<Size>> {
 
 // The readings of a frozen code, which every start suspects. Otherwise they could win by number,
 // and the cheapest answer would be a wrong one.
-fn Job.frozen(self) -> List<Size> {
+fn Job.standing_suspects(self) -> List<Size> {
   if @method is :sweep { return [] }
   found = repeats.frozen(@readings, @tolerance)
   can_go = found.is_empty()
@@ -341,8 +341,12 @@ fn Job.answer_without(self, indexes: [Size], scattered: Endings = Endings { bits
   if not @can_set_aside(indexes.size, remaining, found.used) { return none }
 
   if @method is :sweep {
-    if hidden_gap(found) is some(position) { fail :unmeasured_gap(position) }
-    if @gap_hidden_by(set_aside, found) is some(position) { fail :unmeasured_gap(position) }
+    if found.unmeasured_gap() is some(position) { fail :unmeasured_gap(position) }
+    refit = @fit_with_good_put_back(set_aside, found)
+    if refit is some(wider) and wider.unmeasured_gap() is some(position) {
+      fail :unmeasured_gap(position)
+    }
+
     if @blames_gap_inputs(set_aside, found) { return none }
   }
 

@@ -348,7 +348,8 @@ test "the answer without a tolerance stands, even if a wrong reading makes its g
 fn expect_found_as_by_hand(positions: Int, readings: [Reading], wrong: [Int], tolerance: Fixed) {
   good = deleting(readings, wrong)
   by_hand = fit_sweep(positions, good, 4.0) catch _ { return }
-  if hidden_gap(by_hand) is not none or 2 * by_hand.calibration.worst_error.raw > tolerance.raw {
+  if by_hand.unmeasured_gap() is not none
+      or 2 * by_hand.calibration.worst_error.raw > tolerance.raw {
     return
   }
 
