@@ -28,16 +28,10 @@ fn can_spare_any_of(group: [Reading], others: Totals) -> Bool {
   back = group[group.size / 2..]
 
   // Each reading is in one half, and is spared by the rest of that half and all of the other.
+  proof every_ending_selects_all(front)
+  proof every_ending_selects_all(back)
   proof halves_spare_a_group(group, group.size / 2, others.added, others.positions)
-  can_spare_any_of(front, totals_with(others, back))
-    and can_spare_any_of(back, totals_with(others, front))
-}
-
-fn totals_with(take sums: Totals, readings: [Reading]) -> Totals {
-  claim result.positions == (old sums).positions and result.added == (old sums).added + readings
-
-  for reading in readings { sums.add(reading.code, reading.reference.raw) }
-  sums
+  can_spare_any_of(front, others.plus(back)) and can_spare_any_of(back, others.plus(front))
 }
 
 fn distinguishes(sums: Totals) -> Bool {

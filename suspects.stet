@@ -12,7 +12,7 @@ import ./noise { leverage_of }
 import ./order { longest_rise }
 import ./readings { Reading }
 import ./totals { Totals }
-import ./weights { PositionCount, RawAmount }
+import ./weights { PositionCount }
 
 // An answer may set aside one reading in 21. This leaves room for good ones that come back later.
 const readings_per_suspect = 10
@@ -65,13 +65,12 @@ pub fn starts_from_leverage(
   blamed: [Size] = [],
 ) -> List<List<Size>> {
   passed_over = Set.of(blamed)
-  var sums = Totals.new(positions), counted = List<Size>()
+  var counted = List<Size>()
   for index, reading in readings {
-    if not used.has(reading.code) or passed_over.has(index) { continue }
-    sums.add(reading.code, reading.reference.raw)
-    counted.push(index)
+    if used.has(reading.code) and not passed_over.has(index) { counted.push(index) }
   }
 
+  sums = Totals.at_indexes(positions, readings, counted)
   estimates = least_squares.solve(sums.products(), sums.moments()) catch _ { return [] }
   var ranked = counted.map(index => (leverage_of(estimates, readings[index].code), index))
   ranked.sort_by(((leverage, _)) => -leverage)
@@ -111,7 +110,7 @@ fn Search.new(
   used: Endings,
   tolerance: Fixed,
 ) -> Search {
-  sums = totals_of(positions, readings, used)
+  sums = Totals.new(positions).plus(readings, used)
   Search {
     positions,
     readings,
@@ -121,15 +120,6 @@ fn Search.new(
     products: sums.products(),
     moments: sums.moments(),
   }
-}
-
-fn totals_of(positions: PositionCount, readings: [Reading], used: Endings) -> Totals {
-  var sums = Totals.new(positions)
-  for reading in readings {
-    if used.has(reading.code) { sums.add(reading.code, reading.reference.raw) }
-  }
-
-  sums
 }
 
 // Returns the suspects that a search from `start` ends with, and the fit without them.
@@ -156,11 +146,7 @@ fn Search.run(self, start: [Size]) -> (List<Size>, Trial)? {
 
 // Returns none if the other readings can't distinguish the weights.
 fn Search.fit_without(self, suspects: [Size]) -> Trial? {
-  var sums = Totals.new(@positions)
-  for index in suspects {
-    sums.add(@readings[index].code, @readings[index].reference.raw)
-  }
-
+  sums = Totals.at_indexes(@positions, @readings, suspects)
   var products = @products, moments = @moments
   for i, row in sums.products() {
     for j, product in row { products[i][j] -= product }

@@ -247,8 +247,7 @@ fn Job.other_starts(self, first: Outcome) -> List<List<Size>> {
 fn Job.standing_suspects(self) -> List<Size> {
   if @method is :sweep { return [] }
   found = repeats.frozen(@readings, @tolerance)
-  can_go = found.is_empty()
-    or distinguishes(totals_with(Totals.new(@positions), without(@readings, found)))
+  can_go = found.is_empty() or distinguishes(Totals.new(@positions).plus(without(@readings, found)))
   if can_go { found } else { [] }
 }
 

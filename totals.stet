@@ -2,6 +2,7 @@
 
 part proofs/totals
 
+import ./endings { Endings, every_ending }
 import ./fixed { Fixed }
 import ./readings { Reading, kept, moment_of, product_of }
 import ./weights { PositionCount, RawAmount }
@@ -50,6 +51,27 @@ pub fn Totals.add(edit self, code: u64, reference: RawAmount) {
     @block = [0; block_size]
     proof no_pairs_in_zeros(@block)
   }
+}
+
+// Returns these totals with the readings in `used` added. The readings have to be valid.
+pub fn Totals.plus(take self, readings: [Reading], used: Endings = every_ending) -> Totals {
+  claim result.positions == old @positions and result.added == old @added + used.select(readings)
+
+  for reading in readings {
+    if used.has(reading.code) { @add(reading.code, reading.reference.raw) }
+  }
+
+  self
+}
+
+// The totals of just the readings at these indexes, which have to be valid.
+pub fn Totals.at_indexes(positions: PositionCount, readings: [Reading], indexes: [Size]) -> Totals {
+  var sums = Totals.new(positions)
+  for index in indexes {
+    sums.add(readings[index].code, readings[index].reference.raw)
+  }
+
+  sums
 }
 
 // For each two unknowns, counts the codes that keep both. Row i has the columns up to i.

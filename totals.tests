@@ -1,5 +1,6 @@
 import random
-import ./samples { random_code }
+import ./endings { short_runs }
+import ./samples { exact_readings, random_code, weights_of }
 import ./weights { max_amount }
 
 test "the totals agree with plain counting, on both sides of a block's edge" {
@@ -30,4 +31,16 @@ test "a total may be too large for 64 bits" {
   var totals = Totals.new(1)
   for _ in 0..1024 { totals.add(1, max_amount) }
   expect totals.moments() == [i128(max_amount) * 1024, i128(max_amount) * 1024]
+}
+
+test "readings can be chosen for the totals by their endings, or by their indexes" {
+  readings = exact_readings(weights_of([1.0, 2.0, 4.0]), [0, 1, 7, 6, 3])
+  chosen = Totals.new(3).plus([readings[1]]).plus(readings[3..])
+  for sums in [
+    Totals.new(3).plus(readings, short_runs(3)),
+    Totals.at_indexes(3, readings, [1, 3, 4]),
+  ] {
+    expect sums.count == 3
+    expect sums.products() == chosen.products() and sums.moments() == chosen.moments()
+  }
 }
