@@ -197,11 +197,6 @@ const readings_per_usual_fault = 50
 
 fn Job.search(self) -> Screened fails Refusal | Inconsistent {
   claim if succeeds { @is_answer(result) }
-  claim if succeeds {
-    @method.calibrate(@positions, result.remaining_of(@readings), @max_noise_gain) returns same
-      and same == result.calibration
-  }
-
   claim if fails Refusal(refusal) { @may_give(refusal) }
 
   usual_cost = @readings.size / readings_per_usual_fault
@@ -259,10 +254,6 @@ fn merged(some_indexes: [Size], others: [Size]) -> List<Size> {
 
 fn Job.outcome_from(self, start: [Size]) -> Outcome {
   claim @may_end_in(result)
-  claim if result is :answer(found) {
-    @method.calibrate(@positions, found.remaining_of(@readings), @max_noise_gain) returns same
-      and same == found.calibration
-  }
 
   indexes = suspects.find(@positions, @readings, @first_endings(), @tolerance, start)
   var failure = Outcome.nothing
@@ -288,16 +279,7 @@ fn Job.outcome_from(self, start: [Size]) -> Outcome {
 // the final fit would use, or that the first would and that ends in `scattered`.
 fn Job.answer_without(self, indexes: [Size], scattered: Endings = Endings { bits: 0 }) -> Screened?
     fails Refusal {
-  claim if succeeds and result is some(answer) {
-    @is_answer(answer)
-      and @method.calibrate(
-        @positions,
-        answer.remaining_of(@readings),
-        @max_noise_gain,
-      ) returns same
-      and same == answer.calibration
-  }
-
+  claim if succeeds and result is some(answer) { @is_answer(answer) }
   claim if fails Refusal(refusal) { @may_give(refusal) }
   claim if indexes.is_empty() {
     (fails :stray_bits(_) | :reference_too_large(_)) == not are_valid(@readings, @positions)
@@ -355,16 +337,7 @@ fn Job.answer_without(self, indexes: [Size], scattered: Endings = Endings { bits
 // Looks for an answer in which a low gap makes the sweep fit again, without a scattered run.
 // `first_suspects` are the readings that disagree with its first fit.
 fn Job.answer_by_second_fit(self, first_suspects: [Size]) -> Screened? fails Refusal {
-  claim if succeeds and result is some(answer) {
-    @is_answer(answer)
-      and @method.calibrate(
-        @positions,
-        answer.remaining_of(@readings),
-        @max_noise_gain,
-      ) returns same
-      and same == answer.calibration
-  }
-
+  claim if succeeds and result is some(answer) { @is_answer(answer) }
   claim if fails Refusal(refusal) { @may_give(refusal) }
 
   if @method is not :sweep { return none }

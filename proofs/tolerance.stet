@@ -4,13 +4,20 @@ part of calibration
 
 spec fn Job.is_answer(self, found: Screened) -> Bool {
   remaining = found.remaining_of(@readings)
-  found.lists_wrong_readings(@readings, @tolerance) and match @method {
-    :sweep => (any used: Endings { found.rests_on(used.select(remaining), @tolerance) })
-      and every wrong in found.set_aside {
-        @readings.get(wrong.index) is some(reading) and 0b0000 < reading.code & 15 < 0b1111
-      }
-    :forced_codes => found.rests_on(remaining, @tolerance)
-  }
+  @is_plain_answer_for(remaining, found.calibration)
+    and found.lists_wrong_readings(@readings, @tolerance)
+    and match @method {
+      :sweep => (any used: Endings { found.rests_on(used.select(remaining), @tolerance) })
+        and every wrong in found.set_aside {
+          @readings.get(wrong.index) is some(reading) and 0b0000 < reading.code & 15 < 0b1111
+        }
+      :forced_codes => found.rests_on(remaining, @tolerance)
+    }
+}
+
+// Whether the call without a tolerance gives this calibration for these readings.
+spec fn Job.is_plain_answer_for(self, readings: [Reading], calibration: Calibration) -> Bool {
+  @method.calibrate(@positions, readings, @max_noise_gain) returns same and same == calibration
 }
 
 spec fn Job.is_indistinguishable(self) -> Bool {
