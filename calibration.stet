@@ -1,6 +1,13 @@
 // Learns a sensor's weights from readings of known references.
 
-part gap_inputs, redundancy, tolerance, proofs/calibration, proofs/redundancy, proofs/tolerance
+part gap_inputs
+part job
+part outcome
+part redundancy
+part tolerance
+part proofs/calibration
+part proofs/redundancy
+part proofs/tolerance
 
 import ./decoder { Decoder }
 import ./endings { Endings, Run, Scatter, every_ending }

@@ -37,7 +37,7 @@ spec fn Job.may_end_in(self, outcome: Outcome) -> Bool {
   match outcome {
     :answer(found) => @is_answer(found)
     :refused(refusal) => @may_give(refusal)
-    :nothing => true
+    :no_answer => true
   }
 }
 
