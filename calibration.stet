@@ -1,9 +1,12 @@
 // Learns a sensor's weights from readings of known references.
 
+part forced_search
 part gap_inputs
 part job
 part outcome
 part redundancy
+part second_fit
+part sweep_search
 part tolerance
 part proofs/calibration
 part proofs/redundancy

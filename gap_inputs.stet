@@ -56,7 +56,6 @@ fn Job.may_be_in_end_gap(self, wrong: WrongReading, learned: Weights) -> Bool {
 // Returns those of a sweep's suspects that no gap could put so far off, or none if that's all of
 // them. A gap is narrower than its weight, and its inputs drag a fit so as to err on both sides.
 fn Job.beyond_low_gaps(self, indexes: [Size]) -> List<Size>? {
-  if @method is not :sweep { return none }
   learned = (try @first_fit_without(indexes)).calibration.weights
   amounts = learned.list()
   beyond = errors_at_indexes(learned, @readings, indexes).filter(wrong => {

@@ -60,7 +60,7 @@ fn Job.plain_outcome(self) -> Outcome {
 type Proposal {
   // Those that the final fit would use.
   wrong: List<Size>,
-  // Those that only a sweep's first fit would use, and would be spoiled by.
+  // Those that only a sweep's first fit would use, and would be spoiled by. See second_fit.stet.
   spoilers: List<Size> = [],
 }
 
