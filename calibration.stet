@@ -1,7 +1,6 @@
 // Learns a sensor's weights from readings of known references.
 
 part forced_search
-part gap_inputs
 part job
 part outcome
 part redundancy
@@ -15,6 +14,7 @@ part proofs/tolerance
 import ./decoder { Decoder }
 import ./endings { Endings, Run, Scatter, every_ending }
 import ./fixed { Fixed }
+import ./gap_inputs { GapBounds }
 import ./least_squares { Estimate, Fractions, Undetermined, is_unseen, product_at, solves }
 import ./noise { Errors, uncertain_positions }
 import ./readings {

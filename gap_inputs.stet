@@ -1,81 +1,84 @@
-// Judges whether the readings that a sweep would set aside could be good ones, in a gap.
+// Judges whether a gap could explain a reading that's far from its code's sum.
 //
-// An input that's far from its code's sum still isn't past the sum of the next code on that side,
-// or the sensor would have given that one. A flipped bit or a wild reference nearly always is.
+// A sweep asks that in five ways, which differ in what's known of the gap and in what a yes leads
+// to. So each has its own bound on the size of the reading's error.
+//
+//   Question          Weights of      Bound                 On a yes, the sweep
+//   fits_widest_gap   the first fit   weight + tolerance    tries again without suspecting it
+//   fits_gap_at       the second fit  width + tolerance     doesn't take it for a spoiler
+//   could_be_good     an answer       stride + tolerance    puts it back to see if a gap shows
+//   is_in_fitted_gap  an answer       stride + half a step  drops the answer
+//   is_in_end_gap     an answer       width + tolerance     drops the answer
+//
+// A position's *width* is that of its gap, or below zero if it has a margin. Its *stride* is a step
+// more, which is how far the sum rises from a code that keeps every lower weight to the next code.
+// An `error` is a reference less its code's sum.
 
-part of calibration
+import ./endings { Endings }
+import ./fixed { Fixed }
+import ./weights { Weights }
 
-// Fits the sweep again with each reading put back that could be good, since setting those aside may
-// have removed the signs of a gap. It returns none if there's no such reading, or no fit.
-fn Job.fit_with_good_put_back(self, set_aside: [WrongReading], found: Fit) -> Fit? {
-  learned = found.calibration.weights
-  surely_wrong = set_aside.filter(wrong => {
-    position = @position_crossed(wrong, learned) else return true
-    wrong.error.raw.abs() - @tolerance.raw >= stride(learned, position)
-  })
+// The bounds under one fit's weights.
+pub type GapBounds { learned: Weights, margins: List<Fixed>, tolerance: Fixed }
 
-  if surely_wrong.size == set_aside.size { return none }
-  remaining = without(@readings, surely_wrong.map(wrong => wrong.index))
-  @final_fit(remaining) catch _ { none }
+pub fn GapBounds.new(take learned: Weights, tolerance: Fixed) -> GapBounds {
+  GapBounds { margins: learned.margins(), learned, tolerance }
 }
 
-// Whether a gap that the weights show could account for one of these readings.
-fn Job.blames_gap_inputs(self, set_aside: [WrongReading], found: Fit) -> Bool {
-  set_aside.any(
-    wrong => @is_in_fitted_gap(wrong, found) or @may_be_in_end_gap(wrong, found.calibration.weights)
-  )
+// For a fit that may hide the gap, so that its width isn't known. A gap is narrower than its
+// weight, and its inputs end in a run that's as long as its position. They drag the fit so as to
+// err on both sides, so the side doesn't matter. The run mustn't fill the code.
+pub fn GapBounds.fits_widest_gap(self, code: u64, error: Fixed) -> Bool {
+  run_length = max(code.trailing_zeros(), (~code).trailing_zeros())
+  @excess(error) <= @learned.raw_weights[run_length]
 }
 
-// A gap's inputs end in one of two runs, which are each other's opposites. If the fit uses both, it
-// hasn't found which, so any reading between the sums on either side of the gap could be one. Such
-// a fit places those sums only to about half a step.
-fn Job.is_in_fitted_gap(self, wrong: WrongReading, found: Fit) -> Bool {
-  learned = found.calibration.weights
-  code = @readings[wrong.index].code
-  position = @position_crossed(wrong, learned) else return false
+// For a fit that has measured the gap at this position. An input there can be off by its width.
+pub fn GapBounds.fits_gap_at(self, position: Int, error: Fixed) -> Bool {
+  @excess(error) <= max(@width(position), 0)
+}
+
+// A good input isn't past the sum of the next code on its side, or the sensor would have given that
+// one. A flipped bit or a wild reference nearly always is. This doesn't need the weights to show a
+// gap, since setting its inputs aside may have hidden it, and so a yes only calls for another fit.
+pub fn GapBounds.could_be_good(self, code: u64, error: Fixed) -> Bool {
+  @position_crossed(code, error) is some(position) and @excess(error) < @stride(position)
+}
+
+// For a gap that the weights show. Its inputs end in one of two runs, which are each other's
+// opposites. If the fit has `used` both, it hasn't found which, so any reading between the sums on
+// either side of the gap could be one. Such a fit places those sums only to about half a step.
+pub fn GapBounds.is_in_fitted_gap(self, code: u64, error: Fixed, used: Endings) -> Bool {
+  position = @position_crossed(code, error) else return false
   position > 0
-    and found.used.has(code)
-    and found.used.has(~code)
-    and learned.margins()[position].raw < 0
-    and wrong.error.raw.abs() < stride(learned, position) + learned.step().raw / 2
+    and used.has(code)
+    and used.has(~code)
+    and @width(position) > 0
+    and error.raw.abs() < @stride(position) + @learned.step().raw / 2
 }
 
-// A gap at position 1 or 2 may be met only at an end of the range, where every other decision
+// For a gap of over a step that's met only at an end of the range, where every other decision
 // agrees. That's too seldom to scatter a run, so the sweep fits those readings, but they aren't
 // wrong.
-fn Job.may_be_in_end_gap(self, wrong: WrongReading, learned: Weights) -> Bool {
-  code = @readings[wrong.index].code
-  learned.gaps().any(gap => {
+pub fn GapBounds.is_in_end_gap(self, code: u64, error: Fixed) -> Bool {
+  @learned.gaps().any(gap => {
     bit = u64(1) << gap.position
-    (code == bit or code == learned.largest_code() ^ bit)
-      and gap.width > learned.step()
-      and wrong.error.raw.abs() - gap.width.raw <= @tolerance.raw
+    (code == bit or code == @learned.largest_code() ^ bit)
+      and gap.width > @learned.step()
+      and @fits_gap_at(gap.position, error)
   })
 }
 
-// Returns those of a sweep's suspects that no gap could put so far off, or none if that's all of
-// them. A gap is narrower than its weight, and its inputs drag a fit so as to err on both sides.
-fn Job.beyond_low_gaps(self, indexes: [Size]) -> List<Size>? {
-  learned = (try @first_fit_without(indexes)).calibration.weights
-  amounts = learned.list()
-  beyond = errors_at_indexes(learned, @readings, indexes).filter(wrong => {
-    code = @readings[wrong.index].code
-    run_length = max(code.trailing_zeros(), (~code).trailing_zeros())
-    wrong.error.raw.abs() - @tolerance.raw > amounts[run_length].raw
-  })
+// How much of an error the tolerance doesn't cover.
+fn GapBounds.excess(self, error: Fixed) -> Int { error.raw.abs() - @tolerance.raw }
 
-  if beyond.size < indexes.size { beyond.map(wrong => wrong.index) } else { none }
-}
+fn GapBounds.width(self, position: Int) -> Int { -@margins[position].raw }
 
-// The highest position that differs between a reading's code and the next one on the side of its
-// reference, if there is one.
-fn Job.position_crossed(self, wrong: WrongReading, learned: Weights) -> Int? {
-  code = @readings[wrong.index].code
-  position = if wrong.error.raw > 0 { (~code).trailing_zeros() } else { code.trailing_zeros() }
-  if position < learned.positions() { position } else { none }
-}
+fn GapBounds.stride(self, position: Int) -> Int { @width(position) + @learned.step().raw }
 
-// How far the sum rises from a code that keeps every weight below this position to the next code.
-fn stride(learned: Weights, position: Int) -> Int {
-  learned.step().raw - learned.margins()[position].raw
+// The highest position that differs between a code and the next one on the side of its error, if
+// there is one.
+fn GapBounds.position_crossed(self, code: u64, error: Fixed) -> Int? {
+  position = if error.raw > 0 { (~code).trailing_zeros() } else { code.trailing_zeros() }
+  if position < @learned.positions() { position } else { none }
 }

@@ -45,6 +45,8 @@ fn Job.agree(self, readings: [Reading]) -> Bool {
   suspects.agree(@positions, readings, @first_endings(), @tolerance)
 }
 
+fn Job.code_of(self, wrong: WrongReading) -> u64 { @readings[wrong.index].code }
+
 fn without(readings: [Reading], indexes: [Size]) -> List<Reading> {
   require every i in 1..indexes.size { indexes[i - 1] < indexes[i] }
   claim result == not_listed(readings, indexes)

@@ -116,13 +116,37 @@ fn Job.can_set_aside(self, count: Size, remaining: [Reading], used: Endings) -> 
 fn Job.conclude(self, found: Fit, take set_aside: List<WrongReading>) -> Outcome {
   if @method is :sweep {
     if found.unmeasured_gap() is some(position) { return :refused(:unmeasured_gap(position)) }
-    if @fit_with_good_put_back(set_aside, found) is some(refit)
-        and refit.unmeasured_gap() is some(position) {
+
+    bounds = GapBounds.new(found.calibration.weights, @tolerance)
+    refit = @fit_with_good_put_back(set_aside, bounds)
+    if refit is some(fuller) and fuller.unmeasured_gap() is some(position) {
       return :refused(:unmeasured_gap(position))
     }
 
-    if @blames_gap_inputs(set_aside, found) { return :no_answer }
+    if @blames_gap_inputs(set_aside, bounds, found.used) { return :no_answer }
   }
 
   :answer(Screened { calibration: found.calibration, set_aside })
+}
+
+// Fits the sweep again with each reading put back that could be good, since setting those aside may
+// have removed the signs of a gap. It returns none if there's no such reading, or no fit.
+fn Job.fit_with_good_put_back(self, set_aside: [WrongReading], bounds: GapBounds) -> Fit? {
+  surely_wrong = set_aside.filter(wrong => not bounds.could_be_good(@code_of(wrong), wrong.error))
+  if surely_wrong.size == set_aside.size { return none }
+  remaining = without(@readings, surely_wrong.map(wrong => wrong.index))
+  @final_fit(remaining) catch _ { none }
+}
+
+// Whether a gap that the weights show could account for one of these readings.
+fn Job.blames_gap_inputs(
+  self,
+  set_aside: [WrongReading],
+  bounds: GapBounds,
+  used: Endings,
+) -> Bool {
+  set_aside.any(wrong => {
+    code = @code_of(wrong)
+    bounds.is_in_fitted_gap(code, wrong.error, used) or bounds.is_in_end_gap(code, wrong.error)
+  })
 }

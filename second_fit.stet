@@ -22,10 +22,9 @@ fn Job.propose_for_second_fit(self, first_suspects: [Size]) -> Proposal? {
   left_out = first_suspects.filter(index => not used.has(@readings[index].code))
   learned = try @second_weights_without(wrong + left_out, used)
 
-  // An input in the gap can be off by the gap's width, and that doesn't make it wrong.
-  reach = i128(@tolerance.raw) + max(-learned.margins()[run.position].raw, 0)
+  bounds = GapBounds.new(learned, @tolerance)
   far_off = errors_at_indexes(learned, @readings, left_out)
-    .filter(reading => reading.error.raw.abs() > reach)
+    .filter(reading => not bounds.fits_gap_at(run.position, reading.error))
     .sorted_by(reading => reading.error.raw.abs())
     .map(reading => reading.index)
 

@@ -65,7 +65,18 @@ fn Job.try_sweep_from(self, start: [Size]) -> Outcome {
   if outcome is :answer(_) { return outcome }
 
   // The suspects may include a wide gap's inputs, without which its run doesn't stand out.
-  fewer = @beyond_low_gaps(found) else return outcome
+  fewer = @beyond_any_gap(found)
+  if fewer.size == found.size { return outcome }
   retried = @second_fit_outcome(fewer)
   if retried is :answer(_) { retried } else { outcome }
+}
+
+// Returns those of the suspects that no gap could put so far off. Without a fit to judge by, that's
+// all of them.
+fn Job.beyond_any_gap(self, indexes: [Size]) -> List<Size> {
+  first = @first_fit_without(indexes) else return copy indexes
+  bounds = GapBounds.new(first.calibration.weights, @tolerance)
+  errors_at_indexes(first.calibration.weights, @readings, indexes)
+    .filter(wrong => not bounds.fits_widest_gap(@code_of(wrong), wrong.error))
+    .map(wrong => wrong.index)
 }
