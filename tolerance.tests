@@ -1,5 +1,6 @@
 import random
-import ./answers { Source, calibrate, calibrate_within }
+import ./answers { Source, calibrate, calibrate_within, expect_rules_kept, gap_at, indexes_in }
+import ./faults { Fault, deleting, first_ending_in, spoil, two_percent_of, with_reference }
 import ./samples {
   Lean, each_alone, exact_readings, ideal_sweep, in_blocks, in_turn, plain_sum, powers, random_code,
   random_weights, spaced, sweep_at, sweep_by, units, weights_of, with_gap,
@@ -12,11 +13,6 @@ fn four_weights() -> Weights { weights_of([10.0, 18.0, 32.0, 58.0], offset: 100.
 // Exact readings that go round the codes below `codes`, again and again.
 fn cycle(codes: Int, count: Int) -> List<Reading> {
   exact_readings(four_weights(), List.filled_by(count, i => u64(i % codes)))
-}
-
-fn with_reference(take readings: List<Reading>, index: Int, reference: F64) -> List<Reading> {
-  readings[index].reference = units(reference)
-  readings
 }
 
 fn code_8_at(references: [F64]) -> List<Reading> {
@@ -51,7 +47,7 @@ test "it takes twenty readings to set one aside" {
   expect forced(readings[..20], 1.0) fails Inconsistent {}
 
   two_wrong = with_reference(with_reference(cycle(16, 42), 5, -858.0), 9, 0.0)
-  expect forced(two_wrong, 1.0).set_aside.map(wrong => Int(wrong.index)) == [5, 9]
+  expect indexes_in(forced(two_wrong, 1.0)) == [5, 9]
   expect forced(two_wrong[..41], 1.0) fails Inconsistent {}
 }
 
@@ -130,20 +126,13 @@ fn swept(readings: [Reading], tolerance: F64) -> Screened {
   Calibration.from_sweep_within(14, readings, units(tolerance))
 }
 
-fn Screened.indexes(self) -> List<Int> { @set_aside.map(wrong => Int(wrong.index)) }
-
-fn Screened.gap_at(self, position: Int) -> F64 {
-  gap = @calibration.weights.gaps().first_where(gap => gap.position == position) else return 0.0
-  gap.width.to_float()
-}
-
 test "a sweep sets aside a wrong reference, but no input that's past the end of its range" {
   plain = Calibration.from_sweep(14, ramp())
   expect plain.readings_used == 4286
   expect swept(ramp(), 2.0) == Screened { calibration: plain, set_aside: [] }
 
   found = swept(with_reference(ramp(), 1000, 4e9), 2.0)
-  expect found.indexes() == [1000] and found.calibration.readings_used == 4285
+  expect indexes_in(found) == [1000] and found.calibration.readings_used == 4285
   expect swept(ramp(), 0.1) fails Inconsistent {}
 }
 
@@ -151,7 +140,7 @@ test "flipped bits no longer pass for a gap" {
   expect Calibration.from_sweep(14, flipped(ramp())) fails :unmeasured_gap(3)
 
   found = swept(flipped(ramp()), 2.0)
-  expect found.indexes()
+  expect indexes_in(found)
     == flips_other_than([850, 1150, 1950, 2450, 2750, 3550, 4250, 4750, 4850, 4950])
   expect (found.set_aside[0].error.to_float() + 2082.4).abs() < 0.05
   expect found.calibration.readings_used == 4246
@@ -160,16 +149,16 @@ test "flipped bits no longer pass for a gap" {
 
 test "an input in a wide gap isn't called wrong" {
   found = swept(flipped(ramp(9, 1.4)), 2.0)
-  expect found.set_aside.size == 39 and found.indexes().all(index => index % 100 == 50)
+  expect found.set_aside.size == 39 and indexes_in(found).all(index => index % 100 == 50)
   expect found.calibration.readings_used == 3895
-  expect (found.gap_at(9) - 30.7).abs() < 0.05
+  expect (gap_at(found, 9) - 30.7).abs() < 0.05
 }
 
 test "setting readings aside doesn't hide a low gap" {
   found = swept(flipped(ramp(2, 1.7)), 2.0)
-  expect found.indexes() == flips_other_than([4750, 4850, 4950])
+  expect indexes_in(found) == flips_other_than([4750, 4850, 4950])
   expect found.calibration.readings_used == 4639
-  expect (found.gap_at(2) - 0.46).abs() < 0.01
+  expect (gap_at(found, 2) - 0.46).abs() < 0.01
   expect (Calibration.from_sweep(14, ramp(2, 1.7)).weights.margins()[2].to_float() + 0.46).abs()
     < 0.01
 }
@@ -195,17 +184,7 @@ test "a sweep counts only the readings in its final fit as witnesses" {
   // Code 8 is left out, so only one reading that's fitted keeps position 3.
   lone = with_reference(cycle(8, 64), 5, -858.0) + code_8_at([158.0, 158.0]) + cycle(16, 10)[9..]
   expect Calibration.from_sweep_within(4, lone, units(1.0)) fails Inconsistent {}
-  expect Calibration.from_sweep_within(4, lone + cycle(16, 10)[9..], units(1.0)).indexes() == [5]
-}
-
-fn deleting(readings: [Reading], indexes: [Int]) -> List<Reading> {
-  var remaining = copy readings
-  for index in indexes.sorted().reversed() { remaining.remove(index) }
-  remaining
-}
-
-fn first_ending_in(readings: [Reading], mask: u64, ending: u64) -> Int {
-  readings.find_where(reading => reading.code & mask == ending) else panic("the sweep has one")
+  expect indexes_in(Calibration.from_sweep_within(4, lone + cycle(16, 10)[9..], units(1.0))) == [5]
 }
 
 test "a second fit sets aside the wrong readings that it uses, and none that are in the gap" {
@@ -215,9 +194,9 @@ test "a second fit sets aside the wrong readings that it uses, and none that are
   index = first_ending_in(clean, 15, each(u64(0b1001), 0b1000))
   readings = with_reference(clean, index, each(-50.0, 4e9))
   found = Calibration.from_sweep_within(10, readings, units(each(1.0, 2.0, 10.0)))
-  expect found.indexes() == [index]
+  expect indexes_in(found) == [index]
   expect found.calibration == Calibration.from_sweep(10, deleting(readings, [index]))
-  expect found.gap_at(2) > 1.5
+  expect gap_at(found, 2) > 1.5
 }
 
 test "a wrong reading in a scattered run is set aside only if it would spoil the first fit" {
@@ -225,12 +204,9 @@ test "a wrong reading in a scattered run is set aside only if it would spoil the
   other = first_ending_in(clean, 7, 0b001)
   in_run = first_ending_in(clean, 7, 0b011)
   readings = with_reference(clean, other, 500.0)
-  expect Calibration.from_sweep_within(10, with_reference(readings, in_run, 20.0), units(2.0))
-      .indexes()
-    == [other]
-  expect Calibration.from_sweep_within(10, with_reference(readings, in_run, 1e6), units(2.0))
-      .indexes()
-    == [other, in_run]
+  near = Calibration.from_sweep_within(10, with_reference(readings, in_run, 20.0), units(2.0))
+  far = Calibration.from_sweep_within(10, with_reference(readings, in_run, 1e6), units(2.0))
+  expect indexes_in(near) == [other] and indexes_in(far) == [other, in_run]
 }
 
 test "no reading that's set aside would have been left out anyway" {
@@ -243,8 +219,8 @@ test "no reading that's set aside would have been left out anyway" {
   }
 
   found = Calibration.from_sweep_within(10, readings, units(2.0))
-  listed = found.indexes()
-  expect found.gap_at(2) > 1.0 and listed.all(index => wrong.has(index))
+  listed = indexes_in(found)
+  expect gap_at(found, 2) > 1.0 and listed.all(index => wrong.has(index))
   expect found.calibration == Calibration.from_sweep(10, deleting(readings, listed))
   for index in listed {
     with_it = deleting(readings, listed.filter(other => other != index))
@@ -263,7 +239,7 @@ test "an input in a low gap isn't called wrong, even where the sweep would fit i
     with_reference(readings, first_ending_in(readings[2000..], 3, 2) + 2000, 1e6),
     units(5.0),
   )
-  expect found.set_aside.size == 1 and found.gap_at(position) > 1.0
+  expect found.set_aside.size == 1 and gap_at(found, position) > 1.0
 }
 
 test "the advised tolerance doesn't list a gap's inputs to get a sweep past its refusal" {
@@ -296,7 +272,7 @@ test "a tolerance that's near a gap's errors neither lists its inputs nor lifts 
     }
 
     expect not is_refused
-    expect found.indexes().all(index => {
+    expect indexes_in(found).all(index => {
       beyond_sum = clean[index].reference.raw - plain_sum(actual, clean[index].code).raw
       wrong.has(index) or 0 <= beyond_sum < actual.step().raw
     })
@@ -316,16 +292,16 @@ test "a flipped bit that gets a sweep refused for an unmeasured gap is set aside
   expect Calibration.from_sweep(12, readings) fails :unmeasured_gap(2)
 
   found = Calibration.from_sweep_within(12, readings, units(each(2.0, 5.0, 20.0)))
-  expect found.indexes() == [600] and (found.set_aside[0].error.to_float() + 643.02).abs() < 0.005
+  expect indexes_in(found) == [600] and (found.set_aside[0].error.to_float() + 643.02).abs() < 0.005
   expect found.calibration.readings_used == 5695
   expect (found.calibration.worst_error.to_float() - 1.150).abs() < 0.0005
-  expect (found.gap_at(2) - 0.523).abs() < 0.0005
+  expect (gap_at(found, 2) - 0.523).abs() < 0.0005
 }
 
 test "reversing a sweep changes a wrong reading's index, and not the calibration" {
   readings = gapped_sweep_with_one_flip()
   found = Calibration.from_sweep_within(12, readings.reversed(), units(2.0))
-  expect found.indexes() == [5099]
+  expect indexes_in(found) == [5099]
   expect found.calibration == Calibration.from_sweep_within(12, readings, units(2.0)).calibration
 }
 
@@ -336,11 +312,11 @@ test "the answer without a tolerance stands, even if a wrong reading makes its g
   expect plain == Screened { calibration: Calibration.from_sweep(12, readings), set_aside: [] }
   expect plain.calibration.readings_used == 7274
   expect (plain.calibration.worst_error.to_float() - 1.056).abs() < 0.0005
-  expect (plain.gap_at(3) - 0.918).abs() < 0.0005
+  expect (gap_at(plain, 3) - 0.918).abs() < 0.0005
 
   tighter = Calibration.from_sweep_within(12, readings, units(1.0))
-  expect tighter.indexes() == [6000] and tighter.calibration.readings_used == 5603
-  expect (tighter.gap_at(3) - 2.401).abs() < 0.0005
+  expect indexes_in(tighter) == [6000] and tighter.calibration.readings_used == 5603
+  expect (gap_at(tighter, 3) - 2.401).abs() < 0.0005
 }
 
 // Checks that a tolerance does as well as deleting the wrong readings by hand, if that gives an
@@ -357,7 +333,7 @@ fn expect_found_as_by_hand(positions: Int, readings: [Reading], wrong: [Int], to
 
   found = Calibration.from_sweep_within(positions, readings, tolerance)
   expect_rules_kept(found, :sweep, readings, tolerance)
-  expect found.indexes().all(index => wrong.has(index))
+  expect indexes_in(found).all(index => wrong.has(index))
 }
 
 test "one wrong reading doesn't get a sweep with a low gap refused" {
@@ -382,7 +358,7 @@ test "a burst of stuck codes is set aside from a sweep in a low base" {
   for index in stuck { readings[index].code = 158_995 }
 
   found = Calibration.from_sweep_within(18, readings, units(5.0))
-  expect found.indexes() == stuck
+  expect indexes_in(found) == stuck
   expect found.set_aside.all(wrong => wrong.error.to_float().abs() > 700.0)
   expect found.calibration.readings_used == 2830
   expect (found.calibration.worst_error.to_float() - 0.528).abs() < 0.0005
@@ -393,11 +369,11 @@ test "flips of an oversized weight's bit are set aside, though few good readings
   for index in 50..5000 by 100 { readings[index].code ^= 1 << 3 }
 
   found = swept(readings, each(2.0, 4.0))
-  expect found.indexes() == flips_other_than([]).filter(index => 0 < readings[index].code & 7 < 7)
-  expect found.set_aside.size == 16 and found.indexes()[..2] == [50, 450]
+  expect indexes_in(found) == flips_other_than([]).filter(index => 0 < readings[index].code & 7 < 7)
+  expect found.set_aside.size == 16 and indexes_in(found)[..2] == [50, 450]
   expect found.calibration.readings_used == 1598
   expect (found.calibration.worst_error.to_float() - 0.558).abs() < 0.0005
-  expect (found.gap_at(3) - 4.94).abs() < 0.005
+  expect (gap_at(found, 3) - 4.94).abs() < 0.005
 }
 
 test "2% of wrong codes are set aside from a sweep in a low base, wherever it decides" {
@@ -425,16 +401,6 @@ test "flips of an oversized weight's bit don't get a sweep refused as implausibl
   expect_found_as_by_hand(13, readings, wrong, units(2.0))
 }
 
-fn two_percent_of(count: Int, is_burst: Bool, edit rng: random.Rng) -> List<Int> {
-  every_index = List.filled_by(count, i => i)
-  start = rng.below(count - count / 50 + 1)
-  if is_burst {
-    copy every_index[start..start + count / 50]
-  } else {
-    rng.sample(every_index, count / 50)
-  }
-}
-
 test "a stuck code doesn't get the readings of the offset blamed" {
   // Each weight is measured alone. The stuck code keeps many, so a small move of the offset fits
   // it.
@@ -445,7 +411,7 @@ test "a stuck code doesn't get the readings of the offset blamed" {
   wrong = List.filled_by(each(3, 45), i => start + i)
   for index in wrong { readings[index].code = stuck }
   found = Calibration.from_forced_codes_within(positions, readings, units(0.5))
-  expect found.indexes() == wrong and found.calibration.weights == actual
+  expect indexes_in(found) == wrong and found.calibration.weights == actual
 }
 
 test "a few frozen readings that happen to agree don't outvote a weight's fifty good ones" {
@@ -456,7 +422,7 @@ test "a few frozen readings that happen to agree don't outvote a weight's fifty 
   for index in frozen { readings[index].code = 1 << 62 }
 
   found = Calibration.from_forced_codes_within(64, readings, units(each(1.0, 2.0, 10.0)))
-  expect found.indexes() == frozen
+  expect indexes_in(found) == frozen
   expect found.calibration
     == Calibration { weights: actual, readings_used: 3186, worst_error: units(0.0) }
 }
@@ -470,7 +436,7 @@ test "a code that freezes at all ones is set aside, where it would make a weight
   expect Calibration.from_forced_codes(30, readings) fails :implausible(_)
 
   found = Calibration.from_forced_codes_within(30, readings, units(1.0))
-  expect found.indexes() == frozen
+  expect indexes_in(found) == frozen
   expect found.calibration
     == Calibration { weights: actual, readings_used: 2940, worst_error: units(0.0) }
 }
@@ -496,7 +462,7 @@ fn expect_right_weights(actual: Weights, readings: [Reading], tolerance: Fixed) 
     return
   }
 
-  expect found.indexes().all(index => errors[index] > 0)
+  expect indexes_in(found).all(index => errors[index] > 0)
   expect not is_clear or found.calibration.weights == actual
 }
 
@@ -545,7 +511,7 @@ test "most of a weight's readings win if they're wrong in the same way" {
   for edit reading in readings[3000..3090] { reading.reference.raw += units(500.0).raw }
 
   found = Calibration.from_forced_codes_within(32, readings, units(2.0))
-  expect found.indexes() == List.filled_by(60, i => 3090 + i)
+  expect indexes_in(found) == List.filled_by(60, i => 3090 + i)
   expect found.set_aside.all(wrong => wrong.error == units(-500.0))
 
   var shifted = labels.list()
@@ -570,48 +536,6 @@ test "wrong readings outvote a code's good ones only if more of them agree" (see
   }
 
   expect_right_weights(actual, readings, units(1.0))
-}
-
-// Checks an answer against the rules, by calling without a tolerance and adding up weights.
-fn expect_rules_kept(found: Screened, source: Source, readings: [Reading], tolerance: Fixed) {
-  learned = found.calibration.weights
-  listed = found.indexes()
-  expect listed.size.all_below(i => i == 0 or listed[i - 1] < listed[i])
-  expect found.calibration == calibrate(source, learned.positions(), deleting(readings, listed))
-  expect found.calibration.worst_error <= tolerance
-  expect 20 * listed.size <= found.calibration.readings_used
-  for wrong in found.set_aside {
-    reading = readings[wrong.index]
-    expect wrong.error.raw == reading.reference.raw - plain_sum(learned, reading.code).raw
-    expect wrong.error.raw.abs() > tolerance.raw
-    expect source is :forced_codes or 0 < reading.code & 15 < 15
-  }
-}
-
-type Fault = one_bit_flips | any_bit_flips | garbled | stuck | shifted | wild | settling
-
-fn spoil(
-  edit readings: [Reading],
-  wrong: [Int],
-  fault: Fault,
-  positions: Int,
-  edit rng: random.Rng,
-) {
-  bit = u64(1) << rng.below(positions)
-  stuck = random_code(positions, edit rng)
-  shift = rng.below(1 << (25 + rng.below(30))) * (2 * rng.below(2) - 1)
-  for nth, index in wrong {
-    edit reading = readings[index]
-    match fault {
-      :one_bit_flips => reading.code ^= bit
-      :any_bit_flips => reading.code ^= u64(1) << rng.below(positions)
-      :garbled => reading.code = random_code(positions, edit rng)
-      :stuck => reading.code = stuck
-      :shifted => reading.reference.raw += shift
-      :wild => reading.reference.raw += (1 << rng.below(56)) * (2 * rng.below(2) - 1)
-      :settling => reading.reference.raw += shift >> min(nth / 2, 63)
-    }
-  }
 }
 
 test "2% of wrong readings are found in ordinary use, scattered or in a burst" (
@@ -640,7 +564,7 @@ test "2% of wrong readings are found in ordinary use, scattered or in a burst" (
 
   found = calibrate_within(source, positions, readings, units(2.0))
   expect_rules_kept(found, source, readings, units(2.0))
-  expect found.indexes().all(index => wrong.has(index))
+  expect indexes_in(found).all(index => wrong.has(index))
   expect positions.all_below(
     i => (found.calibration.weights.list()[i].raw - device.weights.list()[i].raw).abs()
       < units(1.0).raw
@@ -684,7 +608,7 @@ test "small, odd sets of readings get an answer that keeps the rules, or a refus
   if found.set_aside.is_empty() { return }
   expect (calibrate(source, positions, readings).worst_error > tolerance) catch _ { true }
 
-  remaining = deleting(readings, found.indexes())
+  remaining = deleting(readings, indexes_in(found))
   expect remaining.size.all_below(index => {
     _ = calibrate(source, positions, deleting(remaining, [index])) catch refusal {
       return refusal is not :indistinguishable(_)
