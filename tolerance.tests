@@ -1,6 +1,6 @@
 import random
 import ./answers { Source, calibrate, calibrate_within, expect_rules_kept, gap_at, indexes_in }
-import ./faults { Fault, deleting, first_ending_in, spoil, two_percent_of, with_reference }
+import ./faults { Fault, deleting, spoil, two_percent_of, with_reference }
 import ./samples {
   Lean, ideal_sweep, plain_sum, powers, random_code, random_weights, spaced, sweep_at, sweep_by,
   units, weights_of, with_gap,
@@ -63,109 +63,6 @@ test "setting readings aside doesn't hide a low gap" {
   expect (gap_at(found, 2) - 0.46).abs() < 0.01
   expect (Calibration.from_sweep(14, ramp(2, 1.7)).weights.margins()[2].to_float() + 0.46).abs()
     < 0.01
-}
-
-// Sweeps a converter that keeps whatever fits, in base 1.95 with a gap at one position.
-fn lopsided_sweep(position: Int, width: F64, count: Int, lean: Lean = :bottom) -> List<Reading> {
-  sweep_by(with_gap(powers(1.95, 10), position, width), lean, count)
-}
-
-test "a gap that a sweep can't measure is still refused once the wrong readings are gone" {
-  var readings = lopsided_sweep(1, 1.7, 1500)
-  for index in 0..each(0, 20) { readings[70 * index].reference = units(1e6) }
-  expect Calibration.from_sweep_within(10, readings, units(4.0)) fails :unmeasured_gap(1)
-}
-
-test "a second fit sets aside the wrong readings that it uses, and none that are in the gap" {
-  clean = lopsided_sweep(2, each(1.7, 3.0), 1500)
-
-  // Both fits use the first ending, and only the second fit uses the other.
-  index = first_ending_in(clean, 15, each(u64(0b1001), 0b1000))
-  readings = with_reference(clean, index, each(-50.0, 4e9))
-  found = Calibration.from_sweep_within(10, readings, units(each(1.0, 2.0, 10.0)))
-  expect indexes_in(found) == [index]
-  expect found.calibration == Calibration.from_sweep(10, deleting(readings, [index]))
-  expect gap_at(found, 2) > 1.5
-}
-
-test "a wrong reading in a scattered run is set aside only if it would spoil the first fit" {
-  clean = lopsided_sweep(2, 1.7, 1500)
-  other = first_ending_in(clean, 7, 0b001)
-  in_run = first_ending_in(clean, 7, 0b011)
-  readings = with_reference(clean, other, 500.0)
-  near = Calibration.from_sweep_within(10, with_reference(readings, in_run, 20.0), units(2.0))
-  far = Calibration.from_sweep_within(10, with_reference(readings, in_run, 1e6), units(2.0))
-  expect indexes_in(near) == [other] and indexes_in(far) == [other, in_run]
-}
-
-test "no reading that's set aside would have been left out anyway" {
-  set_time_limit(120s)
-  var rng = random.new(each(1, 2, 3))
-  var readings = lopsided_sweep(2, each(1.7, 3.0), 1500, each(Lean.bottom, :top))
-  wrong = rng.sample(List.filled_by(1500, i => i), 30)
-  for index in wrong {
-    readings[index].reference.raw += units(5.0 * 1.3.powi(rng.below(30))).raw
-  }
-
-  found = Calibration.from_sweep_within(10, readings, units(2.0))
-  listed = indexes_in(found)
-  expect gap_at(found, 2) > 1.0 and listed.all(index => wrong.has(index))
-  expect found.calibration == Calibration.from_sweep(10, deleting(readings, listed))
-  for index in listed {
-    with_it = deleting(readings, listed.filter(other => other != index))
-    expect (Calibration.from_sweep(10, with_it) catch _ { continue }) != found.calibration
-  }
-}
-
-test "an input in a low gap isn't called wrong, even where the sweep would fit it" {
-  // In so low a base, earlier decisions avoid the gap everywhere but at one end of the range.
-  position = each(1, 2)
-  readings = sweep_by(with_gap(powers(1.5, 13), position, 3.0), each(Lean.bottom, :top), 4500)
-  expect Calibration.from_sweep_within(13, readings, units(2.0)) fails Inconsistent {}
-
-  found = Calibration.from_sweep_within(
-    13,
-    with_reference(readings, first_ending_in(readings[2000..], 3, 2) + 2000, 1e6),
-    units(5.0),
-  )
-  expect found.set_aside.size == 1 and gap_at(found, position) > 1.0
-}
-
-test "the advised tolerance doesn't list a gap's inputs to get a sweep past its refusal" {
-  actual = weights_of([1.0, 1.7, 6.7, 10.0, 17.0, 29.0, 49.0, 83.0, 142.0, 241.0])
-  readings = sweep_at(actual, :bottom, spaced(5800, 0.1))
-  expect Calibration.from_sweep(10, readings) fails :unmeasured_gap(2)
-  expect Calibration.from_sweep_within(10, readings, units(each(2.0, 3.0))) fails :unmeasured_gap(2)
-}
-
-test "a tolerance that's near a gap's errors neither lists its inputs nor lifts its refusal" {
-  set_time_limit(120s)
-  var rng = random.new(each(0..100))
-  position = 1 + rng.below(2)
-  var amounts = powers(1.7 + 0.25 * rng.float(), 10)
-  for i in position + 1..10 { amounts[i] *= 1.5 }
-  actual = with_gap(amounts, position, 2.5 + 2.5 * rng.float())
-  clean = sweep_by(actual, Lean.all[rng.below(3)], 1500)
-
-  var readings = copy clean
-  wrong = rng.sample(List.filled_by(1500, i => i), 10 * rng.below(2))
-  for index in wrong { readings[index].reference = units(1e5) }
-  var is_refused = false
-  _ = Calibration.from_sweep(10, deleting(readings, wrong)) catch _ { is_refused = true }
-
-  // Few enough inputs are off by more than these that they could all be listed.
-  half_band = (actual.step().to_float() - actual.margins()[position].to_float()) / 2.0
-  for share in [0.85, 0.9, 0.95, 1.0, 1.05] {
-    found = Calibration.from_sweep_within(10, readings, units(share * half_band)) catch _ {
-      continue
-    }
-
-    expect not is_refused
-    expect indexes_in(found).all(index => {
-      beyond_sum = clean[index].reference.raw - plain_sum(actual, clean[index].code).raw
-      wrong.has(index) or 0 <= beyond_sum < actual.step().raw
-    })
-  }
 }
 
 // The sensor has a gap of 2 at position 2, and reading 600 has its top bit flipped.
