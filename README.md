@@ -1,10 +1,16 @@
 # subradix
-Decodes and calibrates measurements that are written in a base below two.
+This package decodes and calibrates measurements that are written in a base below two.
 
-A sensor measures by trying a falling series of weights, and sets one bit of its *code* for each weight that it keeps. If each weight is more than half of the one before, several codes describe the same value, and later decisions can repair an early mistake. But real weights differ from their labels. This package learns them from reference readings, decodes with a few byte-indexed table lookups, and reports each position's margin for mistakes.
+A sensor measures by trying a falling series of weights, and sets one bit of its *code* for each weight that it keeps. If each weight is more than half of the one before, later decisions can repair an early mistake. But real weights differ from their labels. This package learns them from reference readings, decodes with a few table lookups, and reports each position's margin for mistakes. A weight that's too large for the later ones to cover is reported as a *gap*.
+
+## Sweep, or force codes?
+- **Sweep** if you can only give the sensor known inputs and record its codes. Cover the whole range, with a few thousand different references.
+- **Force codes** if you can set a code and measure its level. You need to if the base is below 1.65, or to settle whether positions 0 to 3 have a gap. Measure each weight at least three times, and best of all, go through your codes in turn dozens of times.
+
+Either way, give a *tolerance* if some readings may be wrong.
 
 ## Using it
-Add it to a program with `stet add PATH/TO/subradix lab/subradix`.
+Add the package to a program with `stet add PATH/TO/subradix lab/subradix`.
 
 ```stet
 import lab/subradix { Calibration, Decoder, Fixed, Sensor, Weights }
@@ -17,82 +23,86 @@ fn main() {
 
   // With real hardware, make a Reading { code, reference } for each known input.
   var readings = sensor.sweep(Fixed.whole(0), Fixed.whole(48_000), 5000)
-  readings[1000].reference = Fixed.whole(0)  // One that hadn't settled.
+  readings[1000].reference = Fixed.whole(0)  // This one hadn't settled.
 
-  // A step is about 1 here, so no good reading is off by 2. See "Wrong readings".
   found = Calibration.from_sweep_within(18, readings, tolerance: Fixed.whole(2))
   for wrong in found.set_aside { Console.print("reading {wrong.index} is off by {wrong.error}") }
   learned = found.calibration.weights
 
-  // Even a healthy sensor may show a narrow gap at position 1 or 2. See "Calibrating".
+  // Even a healthy sensor may show a narrow gap. See "A sweep's limits".
   for gap in learned.gaps() { Console.print("gap at position {gap.position}, {gap.width} wide") }
 
   decoder = Decoder.new(learned)
-  code = sensor.measure(Fixed.whole(30_000))
-  Console.print("{decoder.decode(code)}")  // 30000
+  Console.print("{decoder.decode(sensor.measure(Fixed.whole(30_000)))}")
 
-  // A real stick jitters by a step or so, so measure it several times for each report.
+  // A real stick jitters, so measure it several times for each report.
   burst = [29_999, 30_001, 30_000, 30_001].map(input => sensor.measure(Fixed.whole(i32(input))))
-  Console.print("{decoder.average(burst)}")  // 30000
+  Console.print("{decoder.average(burst)}")
 }
 ```
 
-demo/main.stet calibrates a healthy joystick and a faulty one. Build and run it with `stet build demo/main.stet -o tmp/demo && tmp/demo`.
+It prints:
+```
+reading 1000 is off by -9599.655
+gap at position 1, 0.089 wide
+30000
+30000
+```
+
+demo/main.stet calibrates a healthy joystick and a faulty one. Run it with `stet run demo/main.stet`.
 
 | Call | What it does |
 |-|-|
-| `Calibration.from_sweep(positions, readings)` | Learns the weights from a sensor's measurements of known inputs |
-| `Calibration.from_forced_codes(positions, readings)` | Learns them from codes that you set, and the levels that you then measured |
-| `Calibration.from_sweep_within(positions, readings, tolerance)`, `from_forced_codes_within` | The same with a tolerance, which sets wrong readings aside and names them |
+| `Calibration.from_sweep`, `from_forced_codes` | Returns `weights`, with the final fit's `readings_used` and `worst_error`, or fails with a `Refusal` |
+| `from_sweep_within`, `from_forced_codes_within` | Does the same with a tolerance |
 | `Weights.new(list, offset)`, `list()`, `offset()` | Makes weights and reads them back. To keep a calibration, save each number's `raw` |
 | `Weights.geometric(positions, base)` | Makes the labels 1, base, base² and so on |
 | `margins()`, `gaps()`, `step()` | Reports on a set of weights |
-| `Decoder.new(weights)` | Builds 16 KB of tables. Do this once, and keep the decoder |
-| `decode(code)`, `decode_into(codes, edit values)` | Returns or writes corrected values, in whole units |
-| `average(codes)` | Returns the mean of a burst's exact sums, rounded once to a whole unit. It fails with `StrayBits` for the first code that has one, or with `NoCodes` if the burst is empty |
-| `exact(code)` | Returns the value before rounding |
-| `Sensor.new`, `measure`, `sweep`, `measure_with_errors` | Simulates a sensor, with random noise or with mistakes that you choose |
+| `Decoder.new(weights)` | Builds 16 KB of tables, so do it once |
+| `decode(code)`, `decode_into(codes, edit values)` | Returns or writes values in whole units |
+| `exact(code)` | Returns a value before rounding |
+| `average(codes)` | Averages a burst. Averaging decoded values would round twice, and can be a unit off |
+| `Sensor.new`, `measure`, `sweep`, `measure_with_errors` | Simulates a sensor, with random noise or chosen mistakes |
 
-## What the numbers mean
-- **Positions.** A code is a u64 with 1 to 64 positions. Position i is bit i, so the highest is tried first. A code with a bit above its positions is refused.
-- **Amounts.** A `Fixed` has 64 bits, 24 of them for the fraction, in a unit of your choice. A weight, an offset or a reference can be up to 2^32 units in size.
-- **Values.** A code stands for an offset plus the weights that it keeps. Calibration learns the offset too. Decoding rounds that sum once to the nearest unit, and a tie goes up.
-- **Averages.** `average` takes the mean of the codes' `exact` sums, and rounds it once to the nearest unit. A tie goes up, on both sides of zero. Averaging what `decode` gives would round twice, and can be a unit off.
-- **Margins.** The *step* is the smallest weight. A position's margin is the sum of the later weights and one step, less its own weight. A sensor that decides in the middle of that margin can be wrong by half of it either way. A margin below zero is a *gap*.
+- A code is a u64 with 1 to 64 *positions*. Position i is bit i, and the highest is tried first. A *stray bit* above them is refused.
+- A `Fixed` has 64 bits, 24 of them for the fraction, in a unit of your choice. A weight, an offset or a reference can be up to 2^32 units in size.
+- A code's *exact sum* is an offset, which is learned too, plus the weights that it keeps. It's rounded to the nearest unit, and a tie goes up on both sides of zero.
+- The *step* is the smallest weight. A position's *margin* is the sum of the later weights and one step, less its own weight. A margin below zero is a gap.
 
-## Calibrating
-The fit is by least squares, solved exactly in integers and then rounded to `Fixed`. It's refused, with the positions at fault, if other weights would fit just as well, or if a weight's error would be more than `max_noise_gain` times a reading's. That's an optional last argument, and 4 by default. In a sweep, readings with the same code are taken to share one error, since the sensor rounds the same way each time. So it takes new references to meet the limit, and not repeats. The limit is on each weight alone. The offset, or a sum of many weights, can be much further off.
-
-Sweep the whole range, with a few thousand different references. `from_sweep` leaves out those whose last three decisions agree, since the input may have been in a gap or out of range. A gap at position 1 or 2 shows up as larger errors among the codes that end in 01, 10, 011 or 100. It then tries to fit without those, and refuses with `unmeasured_gap` if the weights would still hide the gap. `readings_used` counts the readings in the final fit. Without a tolerance it doesn't look for wrong references, which show only in `worst_error`, and only if the final fit uses them. With only a few dozen references, the worst error can be near zero while the weights are several steps off.
-
-**A sweep can't settle whether positions 0 to 3 have a gap. Forced codes can.** The sensor's own rounding limits what a sweep learns, and a sensor with a gap at position 1 can give the very same sweep as one without. After a sweep:
-- In base 1.8 the smallest weights come out about a quarter of a step low, and in lower bases up to a step off. So a gap that's narrower than a step may not be real. With 200 references or fewer, a wider one may not be either.
-- **Below base 1.65, values can be off by more than a step,** with no gap and a small `worst_error`. That happens near the ends of the range, or after a mistake that uses up its margin. It's up to about 1.5 steps in base 1.5, and 4 in base 1.2. Use forced codes there.
-- Position 0's true weight isn't measured, since no decision follows it. So a sweep can miss a gap of any width that comes from that weight being too large or too small.
-- **A real gap at positions 0 to 3 can be shown at any fraction of its width, or missed,** even with no noise. That's likelier if it's narrower than a step, in a low base, if there's a second gap, if the noise is half a step or more, or if there are only a few hundred references. Wrong readings that are within a tolerance can hide one too. Values near a missed gap can be off by its width as well as a step.
-- Noise of several steps on the input can show a wide gap that isn't there.
+## When calibration is refused
+It's refused, with the positions at fault, as `indistinguishable` if other weights would fit just as well. It's refused as `uncertain` if a weight's error would be more than `max_noise_gain` times a reading's. That's an optional last argument, and 4 by default. It limits each weight alone, so the offset or a sum of many weights can be much further off. It's refused as `implausible` if no working sensor could have the best fit's weights.
 
 ## Wrong readings
-One flipped bit or unsettled reference can spoil a fit. To guard against that, give a *tolerance*, which is zero or more, to `from_sweep_within` or `from_forced_codes_within`. They return a `Screened`:
-- `set_aside` lists each wrong reading's `index`, from 0, and its `error`, lowest index first. The error is the reference less the exact sum for the code. Each is further off than the tolerance.
-- `calibration` is just what you'd get by deleting those and calibrating without a tolerance. No reading that it used is further off than the tolerance. If that's so with all the readings, nothing is set aside.
+Without a tolerance, a wrong reading is fitted like any other. It shows only in `worst_error`, and only if the final fit uses it.
 
-Stray bits, references out of range and indistinguishable weights are judged first, on all the readings. If the remaining readings agree but would be refused, you get that `Refusal`. A sweep is also refused for a gap if it would be once it had back the readings that could be that gap's inputs. If no answer is found, the failure is `Inconsistent`, so check the readings or the tolerance. These are separate calls and types so that programs which match every `Refusal`, or take a `Calibration` apart, still build.
+With one, you get a `calibration` and a list, `set_aside`. That gives each wrong reading's `index`, from 0, and its `error`, which is the reference less the exact sum. If the remaining readings agree but would be refused, you get that `Refusal`. If no answer is found, the failure is `Inconsistent`.
 
-**Choose a tolerance** well above the error of any good reading, and below the errors that would do harm. Start at two steps for a sweep, plus five or six times the standard deviation of your noise, or at twice the `worst_error` of a run that you trust. Below base 1.65, allow a sweep five steps. If it's too tight, good readings are listed or the whole set is refused. If it's too loose, wrong ones stay in the fit.
+A tolerance is zero or more. Choose one well above any good reading's error, and below the errors that would do harm. Start at two steps for a sweep, or five below base 1.65, plus five or six times the standard deviation of your noise. Twice the `worst_error` of a run that you trust will also do. If it's too tight, good readings are listed or the whole set is refused.
 
-**Its limits:**
-- **A wrong reading that nothing contradicts can't be found.** If one reading alone measures a weight, the fit follows it.
-- **If most of a weight's readings are wrong in the same way, they win,** even when they're under 2% of the whole, and the good ones are listed instead. That can happen in a sweep too, where a weight beside a gap or in a low base may be measured by only a few readings. With forced codes, measure each weight at least three times. Best of all, go through your codes in turn dozens of times. If the code then freezes for up to 2% of the readings, you get the right weights or a refusal.
-- An answer without a tolerance whose worst error is within the tolerance always stands, even if deleting a reading that its final fit leaves out would change it. Such a reading can make a low gap look narrower.
-- A wrong reading that's within the tolerance stays in the fit. It can move the weights by about that much, hide a low gap, or get the readings refused.
-- At most one reading is set aside for every twenty in the final fit. If any is, that fit has to distinguish the weights with any one of its readings taken away, since two that disagree can't say which is right.
-- A sweep doesn't list a reading that it leaves out anyway, whether or not it's wrong. So an input in a wide gap, or past an end of the range, isn't listed. A gap at position 1 or 2 makes good readings further off. Where a sweep can't tell those from wrong ones, it's refused, for that gap or as inconsistent. A tolerance that covers the gap may then get an answer, if one without a tolerance would.
-- When a low gap makes a sweep fit twice, a wrong reading that only the first fit uses is set aside just when putting it back would change the answer, unless the answer without a tolerance stands. In a very large sweep, above about 50,000 readings, they can't all be tried, so some may be listed that could have stayed. Those are still further off than the tolerance plus the gap.
+A tolerance has these limits:
+- A wrong reading that's within it stays in the fit. That can move the weights by about as much, hide a low gap, or get the readings refused.
+- A wrong reading that nothing contradicts can't be found. If it alone measures a weight, the fit follows it.
+- **If most of a weight's readings are wrong in the same way, they win,** even when they're under 2% of the whole, and the good ones are listed instead. That can happen in a sweep too, where few readings may measure a weight beside a gap or in a low base.
+- At most one reading is set aside for every twenty in the final fit. If any is, that fit has to distinguish the weights with any one of its readings taken away.
 - The search always gives the same answer, but doesn't find every possible one. It's made for thousands of readings with up to 2% wrong, scattered or in a burst. Of 32,000 simulated sweeps with harsh faults, whose good readings alone were fine, it refused about 1 in 3,000 from healthy sensors and 1 in 200 from sensors with a gap.
 
+## A sweep's limits
+A sweep leaves out the readings whose last three decisions agree, since the input may have been in a gap or out of range. A gap at position 1 or 2 shows as larger errors among the codes that end in 01, 10, 011 or 100. The sweep then tries a second fit without those, and refuses with `unmeasured_gap` if the weights would still hide the gap. Those signs are statistical, so a healthy sensor could be refused, though that's rare.
+
+- **A real gap at positions 0 to 3 can be shown at any fraction of its width, or missed,** even with no noise. A sensor with a gap at position 1 can give the very same sweep as one without. A miss is likelier for a gap under a step, in a low base, with a second gap, with noise of half a step or more, or with only a few hundred references. Values near a missed gap can be off by its width and a step.
+- Position 0's true weight isn't measured, since no decision follows it. So a gap of any width can be missed if it comes from that weight being too large or too small.
+- **A gap that's shown may not be real.** The smallest weights come out about a quarter of a step low in base 1.8, and up to a step off in lower bases, so doubt a gap that's narrower than a step. Doubt a wider one too with 200 references or fewer, or with several steps of noise on the input.
+- **Below base 1.65, values can be off by more than a step,** with no gap and a small `worst_error`. That happens near the ends of the range, or after a mistake that uses up its margin. It's up to about 1.5 steps in base 1.5, and 4 in base 1.2.
+- Readings with the same code are taken to share one error, so it takes new references, and not repeats, to meet `max_noise_gain`. With only a few dozen, the worst error can be near zero while the weights are several steps off.
+
+With a tolerance, a sweep has these limits too:
+- It doesn't list a reading that it leaves out anyway, whether or not that's wrong. So an input in a wide gap, or past an end of the range, isn't listed.
+- A gap at position 1 or 2 puts good readings further off. Where a sweep can't tell those from wrong ones, it's refused, for that gap or as inconsistent. A tolerance that covers the gap may then get an answer, if the call without one would.
+- An answer without a tolerance stands if its worst error is within the tolerance, even when deleting a reading that its final fit leaves out would change it. Such a reading can make a low gap look narrower.
+- Otherwise, a wrong reading that only the first of two fits uses is set aside just when putting it back would change the answer. Above about 50,000 readings they can't all be tried, so some may be listed that could have stayed. Those are still further off than the tolerance plus the gap.
+
 ## Speed
-These are from bench/main.stet, on one core of an x86-64 server.
+These times are from bench/main.stet, on one core of an x86-64 server.
 
 | | 20 positions | 64 positions |
 |-|-:|-:|
@@ -103,54 +113,39 @@ These are from bench/main.stet, on one core of an x86-64 server.
 | Calibrating from 5,000 readings | 0.6 ms | 27 ms |
 | Calibrating from 10 million readings | 180 ms | 350 ms |
 
-A sweep whose repeats could put it over the noise limit has its codes sorted, which takes up to about two seconds for 10 million.
-
-With a tolerance, 10 million readings with 1% wrong take 2 to 12 seconds, depending on the positions and how varied the errors are, and 300 to 400 MB beside the readings. If the search has to start over, as it does before it refuses them, that can be a minute.
+Ten million readings take up to two seconds more if their repeats bring a sweep near `max_noise_gain`. With a tolerance and 1% wrong, they take 2 to 12 seconds, and 300 to 400 MB beside the readings. If the search has to start over, as it does before it refuses them, that can be a minute.
 
 ## What's proved
-**Decoding**
-- For any weights and any code, `decode` and `decode_into` give the exact sum, rounded once, and `exact` gives it unrounded. They fail just when a code has a stray bit. Given a `values` as long as `codes`, they can't panic, and `decode` and `decode_into` don't allocate.
-- When `decode_into` fails, it names the first code with a stray bit. The values before that one are decoded, and the rest are unchanged.
+**Decoding and averaging,** for any weights and any codes
+- `exact` gives the exact sum, and `decode` and `decode_into` give it rounded once. `average` gives the mean of the exact sums, rounded once. The codes' order never changes that, and it lies between the lowest and highest values that they decode to.
+- Each fails with `StrayBits` just when a code has a stray bit, and `average` with `NoCodes` just when there are no codes. `decode_into` and `average` name the first bad code. `decode_into` has then written the values before it, and left the rest unchanged.
+- None of them can panic, given a `values` as long as `codes`. `decode`, `decode_into` and `average` don't allocate.
 
-**Averaging,** for any weights and any number of codes
-- `average` gives the mean of the codes' exact sums, rounded once to the nearest unit with a tie going up. It can't panic or overflow, and doesn't allocate.
-- The order of the codes never changes their average. It's never below the lowest value that they decode to, nor above the highest.
-- It fails with `NoCodes` just when the burst is empty, and with `StrayBits` just when a code has a stray bit. Then it names the first such code.
+**Calibration** without a tolerance, for any readings
+- You never get weights that the readings used can't distinguish.
+- The weights and the offset are a least-squares fit to those readings, each rounded to the nearest `Fixed`, and `readings_used` and `worst_error` are right for them. If some weights give every reading exactly, you get those weights or a refusal.
+- `from_forced_codes` uses every reading. `from_sweep` chooses by a code's last four bits, and never uses 0000 or 1111.
+- It's refused for a stray bit or a reference out of range just when some reading has one, even one that a sweep would leave out. Otherwise it's refused as `indistinguishable` just when the readings can't distinguish the weights. A sweep judges that on those of its first fit.
 
-**Calibration,** for any readings at 1 to 64 positions, by either call without a tolerance
-- You never get weights that the readings can't distinguish: any change to the weights or the offset would change the sum for the code of some reading that was used.
-- The weights and the offset are a least-squares fit to the readings that were used, each rounded to the nearest `Fixed`. `readings_used` and `worst_error` are right for those readings.
-- `from_forced_codes` uses every reading. `from_sweep` chooses readings by their codes' last four bits, and never uses a code that ends in 0000 or 1111. Which other endings it uses is only tested.
-- If some weights give every reading exactly, you get those weights or a refusal.
-- It's refused for a stray bit or a reference out of range just when some reading has one. Otherwise it's refused as `indistinguishable` just when the readings can't distinguish the weights. A sweep judges that on the readings that it chooses at first, and not on all of yours.
+**Calibration with a tolerance.** The search isn't proved, but its answer is checked against these rules on every call.
+- If the call without a tolerance succeeds with a worst error within it, you get that answer, and nothing is set aside. If that call is refused for a stray bit, a reference out of range or indistinguishable weights, so is this one, and only then.
+- The calibration is just what you'd get by deleting the listed readings and calibrating without a tolerance, so all of the above holds of it.
+- Those readings are listed lowest index first, each with its exact error, which is over the tolerance. No reading that was used is further off than the tolerance. The errors are measured from the weights returned, so it isn't proved that a listed reading is really wrong.
+- The limits of one in twenty, and of any one reading taken away, are kept. A sweep never lists a code that ends in 0000 or 1111.
 
-**With a tolerance,** by either call
-- The readings that are set aside are listed in order, each with its exact error, which is over the tolerance. No reading that was used is further off than the tolerance. These errors are measured from the weights returned, so it isn't proved that a listed reading is really wrong.
-- The calibration is the one that the call without a tolerance gives for the remaining readings, so all of the above holds of those.
-- At most one is set aside for every twenty used. If any is, the readings used distinguish the weights with any one of them taken away.
-- If the call without a tolerance succeeds, with a worst error within it, you get that answer and nothing is set aside.
-- It's refused for a stray bit, a reference out of range or indistinguishable weights just when the call without a tolerance is.
-- A sweep never sets aside a code that ends in 0000 or 1111.
+The proofs rely on the solver's divisions leaving no remainder, which is checked on every call. **It isn't proved** that good readings are accepted, that calibration can't panic, or that the weights are near the true ones when readings aren't exact, as a real sweep's never are.
 
-The search for wrong readings isn't proved, but its answer is checked against these rules on every call.
-
-**With or without a tolerance, it isn't proved** that good readings are accepted, that the weights are near the true ones when readings aren't exact, or that calibration can't panic. The proofs rely on the solver's divisions leaving no remainder, which is checked on every call.
-
-**Margins and gaps**
-- `margins` gives the margins defined above. `gaps` reports every weight that the later ones can't cover, with its shortfall, and no others. Each is listed once, lowest first.
-- If an input is in range and each of the simulated sensor's mistakes is within half of its position's margin, the code's exact sum is within one step of the input. `decode` then rounds it, which can add half a unit. That's many steps if your step is far below one unit.
-- Larger mistakes don't add up: the error grows only by the most that any one of them exceeds half of its margin. A gap is a margin below zero, so it can add half of its width even with no mistake. Without a gap, the noise in `measure` adds no more than its own size.
-
-These rules are about the weights that you pass in. Learned weights are proved to be the sensor's true ones only when the readings are exact, and a real sweep's aren't. **So a sweep can miss a real gap, or report it as far narrower than it is.** See "Calibrating", and REVIEWS.md.
+**Margins and gaps,** for the weights that you pass in
+- `margins` gives the margins defined above. `gaps` reports every gap with its width, once each and lowest first, and nothing else.
+- If an input is in range and each of the simulated sensor's mistakes is within half of its position's margin, the code's exact sum is within one step of the input. Rounding can add half a unit, which is many steps if your step is far below one unit.
+- Larger mistakes don't add up: the error grows only by the most that any one exceeds half of its margin. So a gap can add half of its width even with no mistake. Without a gap, the noise in `measure` adds no more than its own size.
 
 ## What's only tested
-- **Which positions a refusal names.** They're compared with a full search for every set of three-bit codes, and with a separate elimination at up to 64 positions. A bad reading's index is tested by example.
-- **The noise limit.** It's compared with gains that are measured by moving one reading at a time, or in a sweep one code's readings, at up to 14 positions, and by example at 20. Repeating a sweep doesn't help it to pass.
-- **That good readings aren't refused** as `uncertain`, `implausible` or `unmeasured_gap`, and that bad ones are. The signs of a low gap are statistical, so a healthy sensor could be refused, though that's rare.
-- **Which readings a sweep uses,** and how near its weights come to the true ones. Sweeps of simulated sensors decode to within a unit, and find an oversized weight's gap. The tests also sweep noiseless converters in bases from about 1.5 to 2, which decide at the bottom, the middle or the top of their margins. There, a lone gap of over a step at position 1, 2, 3 or 6 is reported, or the sweep is refused. From base 1.65 up, the simulated sensor's mistakes within half of the learned margins leave the exact sum right to a step.
-- **That wrong readings are found.** Simulated sweeps and forced codes get 2% of flipped bits, stuck codes and wrong references, scattered or in a burst, and no good reading is listed. Wrong codes are also tried in low bases, and beside a gap. A script runs 10 million readings.
-- **That a frozen code doesn't win** when codes are forced in turn. It's frozen at random places and codes, where it outnumbers a weight's good readings.
-- **That a tolerance doesn't get a sweep past a refusal for a gap** by listing that gap's inputs. Sweeps with a gap at position 1 or 2 get tolerances just around those inputs' errors.
-- **That a sweep doesn't set aside what it would leave out anyway,** beyond the codes that end in 0000 or 1111. Also when a tolerance gives `uncertain`, `implausible` or `unmeasured_gap`, and when `Inconsistent`.
-- **That noisy forced codes find a gap** at positions 1 to 9, and no other.
-- The message for an empty burst, the limits on weights, the labels, and the conversions to and from floats.
+- The positions that a refusal names are compared with a full search at three positions, and with a separate elimination at up to 64. The noise limit is compared with gains that are measured by moving readings, at up to 14 positions.
+- Good readings aren't refused as `uncertain`, `implausible` or `unmeasured_gap`, and bad ones are. A tolerance gives those refusals, or `Inconsistent`, when it should.
+- Which readings a sweep leaves out, beyond 0000 and 1111, is tested by example. Sweeps of simulated sensors decode to within a unit, and find an oversized weight's gap. For noiseless converters in bases from about 1.5 to 2, a lone gap of over a step at position 1, 2, 3 or 6 is reported, or the sweep is refused. From base 1.65 up, mistakes within half of the learned margins leave the exact sum right to a step.
+- Noisy forced codes find a gap at positions 1 to 9, and no other.
+- With 2% of flipped bits, stuck codes or wrong references, scattered or in a burst, the wrong readings are found and no good one is listed. That's also tried in low bases, beside a gap, and on 10 million readings.
+- If codes are forced in turn dozens of times, and the code freezes for up to 2% of the readings, you get the right weights or a refusal.
+- A tolerance doesn't get a sweep past a refusal for a gap by listing that gap's inputs. Nor does it list what the sweep would leave out anyway.
+- A bad reading's index, the messages, the limits on weights, the labels and the conversions to and from floats are tested by example.
