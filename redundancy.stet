@@ -26,10 +26,10 @@ fn can_spare_any_of(group: [Reading], others: Totals) -> Bool {
   if group.size <= 1 { return false }
   front = group[..group.size / 2]
   back = group[group.size / 2..]
-
-  // Each reading is in one half, and is spared by the rest of that half and all of the other.
   proof every_ending_selects_all(front)
   proof every_ending_selects_all(back)
+
+  // Each reading is in one half, and is spared by the rest of that half and all of the other.
   proof halves_spare_a_group(group, group.size / 2, others.added, others.positions)
   can_spare_any_of(front, others.plus(back)) and can_spare_any_of(back, others.plus(front))
 }
